@@ -1,0 +1,47 @@
+// The two whole-number lattices that a turtle can walk on.
+//
+// A point is x steps along heading 0, and then y steps along heading 1. Those axes are 90 degrees
+// apart on the square lattice and 60 on the triangular one, so no walk ever needs a fraction.
+
+pub table Lattice | headings: Int {
+  square          | 4
+  triangular      | 6
+}
+
+// One of a lattice's directions, counted to the left from its x axis.
+pub type Heading = Int where 0 <= it < 6
+
+pub data Point { x: Int, y: Int }
+
+pub const origin = Point { x: 0, y: 0 }
+
+// Turns left by this many of the lattice's directions, or right if that's negative.
+pub fn Lattice.turned(self, heading: Heading, notches: Int) -> Heading {
+  match self {
+    :square => (heading + notches).floor_mod(4)
+    :triangular => (heading + notches).floor_mod(6)
+  }
+}
+
+// Rotates a point about the origin, by the turn that takes the x axis to this heading.
+pub fn Lattice.rotated(self, point: Point, heading: Heading) -> Point {
+  require heading < @headings
+
+  Point { x, y } = point
+  match (self, heading) {
+    (_, 0) => point
+    (:square, 1) => Point { x: -y, y: x }
+    (:square, 2) => Point { x: -x, y: -y }
+    (:square, _) => Point { x: y, y: -x }
+    (:triangular, 1) => Point { x: -y, y: x + y }
+    (:triangular, 2) => Point { x: -x - y, y: x }
+    (:triangular, 3) => Point { x: -x, y: -y }
+    (:triangular, 4) => Point { x: y, y: -x - y }
+    (:triangular, _) => Point { x: x + y, y: -x }
+  }
+}
+
+pub fn Lattice.moved(self, from: Point, heading: Heading, steps: Int) -> Point {
+  offset = @rotated(Point { x: steps, y: 0 }, heading)
+  Point { x: from.x + offset.x, y: from.y + offset.y }
+}

@@ -1,0 +1,57 @@
+// Follows a recipe, and decides whether its walk closes.
+import ./lattice { Heading, Lattice, Point, origin }
+
+// `notches` is how many of the lattice's directions one turn passes.
+pub table Angle | degrees: Int | lattice: Lattice | notches: Int {
+  sixth         | 60           | :triangular      | 1
+  quarter       | 90           | :square          | 1
+  third         | 120          | :triangular      | 2
+}
+
+pub type Turn = left | right
+
+// One round is: walk 1 step and take the first turn, walk 2 and take the second, and so on.
+pub data Recipe { angle: Angle, turns: List<Turn> }
+
+// A closed walk. Each stroke ends where the next begins, and the last where the first begins.
+pub data Walk { recipe: Recipe, rounds: Int, strokes: List<Stroke> }
+
+pub data Stroke { from: Point, heading: Heading, steps: Int }
+
+data Turtle { at: Point = origin, heading: Heading = 0 }
+
+fn Turtle.advance(edit self, steps: Int, turn: Turn, angle: Angle) {
+  @at = angle.lattice.moved(@at, @heading, steps)
+  @heading =
+    angle.lattice.turned(@heading, if turn is :left { angle.notches } else { -angle.notches })
+}
+
+// Returns how many rounds bring the turtle home, or none if it wanders off forever.
+pub fn Recipe.rounds_to_close(self) -> Int? {
+  var turtle = Turtle {}
+  for index, turn in @turns { turtle.advance(index + 1, turn, @angle) }
+
+  // A round that keeps the heading moves the turtle the same way each time. Any other round rotates
+  // it about a fixed center, so it's home as soon as its heading is.
+  if turtle.heading == 0 and turtle.at != origin { return none }
+  headings = @angle.lattice.headings
+  headings / headings.gcd(turtle.heading)
+}
+
+// Returns none if the walk never closes.
+pub fn Recipe.closed_walk(self) -> Walk? {
+  rounds = try @rounds_to_close()
+  var turtle = Turtle {}, strokes = List<Stroke>()
+  for _ in 0..rounds {
+    for index, turn in @turns {
+      strokes.push(Stroke { from: turtle.at, heading: turtle.heading, steps: index + 1 })
+      turtle.advance(index + 1, turn, @angle)
+    }
+  }
+
+  Walk { recipe: self, rounds, strokes }
+}
+
+pub fn Walk.lattice(self) -> Lattice { @recipe.angle.lattice }
+
+pub fn Walk.corners(self) -> List<Point> { @strokes.map(stroke => stroke.from) }
