@@ -13,7 +13,18 @@ pub type Heading = Int where 0 <= it < 6
 
 pub data Point { x: Int, y: Int }
 
+pub Point is Ordered
+
 pub const origin = Point { x: 0, y: 0 }
+
+// The line between two neighboring points. It's stored as the sum of its ends, which is the same
+// whichever way it's walked. No other edge has that sum, since which of its coordinates are odd
+// tells the edge's direction.
+pub data Edge { sum: Point }
+
+pub fn Edge.between(a: Point, b: Point) -> Edge {
+  Edge { sum: Point { x: a.x + b.x, y: a.y + b.y } }
+}
 
 // Turns left by this many of the lattice's directions, or right if that's negative.
 pub fn Lattice.turned(self, heading: Heading, notches: Int) -> Heading {
@@ -45,3 +56,6 @@ pub fn Lattice.moved(self, from: Point, heading: Heading, steps: Int) -> Point {
   offset = @rotated(Point { x: steps, y: 0 }, heading)
   Point { x: from.x + offset.x, y: from.y + offset.y }
 }
+
+// Reflects a point in the line halfway between the axes, which is a mirror of both lattices.
+pub fn Point.mirrored(self) -> Point { Point { x: @y, y: @x } }

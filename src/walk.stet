@@ -1,5 +1,5 @@
 // Follows a recipe, and decides whether its walk closes.
-import ./lattice { Heading, Lattice, Point, origin }
+import ./lattice { Edge, Heading, Lattice, Point, origin }
 
 // `notches` is how many of the lattice's directions one turn passes.
 pub table Angle | degrees: Int | lattice: Lattice | notches: Int {
@@ -55,3 +55,18 @@ pub fn Recipe.closed_walk(self) -> Walk? {
 pub fn Walk.lattice(self) -> Lattice { @recipe.angle.lattice }
 
 pub fn Walk.corners(self) -> List<Point> { @strokes.map(stroke => stroke.from) }
+
+// An edge that's walked twice is listed twice.
+pub fn Walk.edges(self) -> List<Edge> {
+  var edges = List<Edge>()
+  for stroke in @strokes {
+    var at = stroke.from
+    for _ in 0..stroke.steps {
+      next = @lattice().moved(at, stroke.heading, 1)
+      edges.push(Edge.between(at, next))
+      at = next
+    }
+  }
+
+  edges
+}
