@@ -3,9 +3,10 @@
 // A point is x steps along heading 0, and then y steps along heading 1. Those axes are 90 degrees
 // apart on the square lattice and 60 on the triangular one, so no walk ever needs a fraction.
 
-pub table Lattice | headings: Int {
-  square          | 4
-  triangular      | 6
+// A cell is the smallest area that a lattice's edges can enclose: a square or a triangle.
+pub table Lattice | headings: Int | cells_per_point: Int {
+  square          | 4             | 1
+  triangular      | 6             | 2
 }
 
 // One of a lattice's directions, counted to the left from its x axis.
@@ -59,3 +60,21 @@ pub fn Lattice.moved(self, from: Point, heading: Heading, steps: Int) -> Point {
 
 // Reflects a point in the line halfway between the axes, which is a mirror of both lattices.
 pub fn Point.mirrored(self) -> Point { Point { x: @y, y: @x } }
+
+// The least and the greatest of some measure of a figure's points.
+pub data Span { low: Int, high: Int }
+
+pub fn Span.over(points: [Point], measure: fn(Point) -> Int) -> Span {
+  require not points.is_empty()
+
+  var low = measure(points[0]), high = low
+  for point in points {
+    value = measure(point)
+    low = min(low, value)
+    high = max(high, value)
+  }
+
+  Span { low, high }
+}
+
+pub fn Span.length(self) -> Int { @high - @low }

@@ -1,0 +1,95 @@
+// Finds the regions that a closed walk encloses.
+//
+// Lines along a lattice only cross at its points, so a walk is a plane graph. It's also all in one
+// piece, so each region has a single border, which is found by always taking the leftmost way on.
+import ./lattice { Edge, Heading, Lattice, Point, Span }
+import ./walk { Walk }
+
+// `cells` is the area. An edge with the region on both sides is in `border` twice.
+pub data Region { cells: Int, border: List<Edge> }
+
+// Gives the regions one at a time, so that a search can stop at the first that's too small.
+pub type Regions {
+  lattice: Lattice,
+  xs: Span,
+  ys: Span,
+  exits: List<Exits>,              // one for each point of the bounding box, row by row
+  starts: List<(Point, Heading)>,  // the sides of edges that may still begin a border
+}
+
+// The edges that leave a point, as one bit for each heading.
+data Exits { drawn: u8 = 0, followed: u8 = 0 }
+
+fn bit(heading: Heading) -> u8 { u8(1) << heading }
+
+pub fn enclosed_by(walk: Walk) -> Regions {
+  lattice = walk.lattice()
+  corners = walk.corners()
+  xs = Span.over(corners, corner => corner.x)
+  ys = Span.over(corners, corner => corner.y)
+  exits = List.filled((xs.length() + 1) * (ys.length() + 1), Exits {})
+  var regions = Regions { lattice, xs, ys, exits, starts: [] }
+  for stroke in walk.strokes {
+    back = lattice.turned(stroke.heading, lattice.headings / 2)
+    var at = stroke.from
+    for _ in 0..stroke.steps {
+      regions.add_exit(at, stroke.heading)
+      at = lattice.moved(at, stroke.heading, 1)
+      regions.add_exit(at, back)
+    }
+  }
+
+  regions
+}
+
+pub Regions is Iterator {
+  fn next(edit self) -> Region? {
+    while @starts.pop() is some((point, heading)) {
+      if @is_followed(point, heading) { continue }
+      region = @follow_border(point, heading)
+
+      // The border of the outside runs clockwise, so its area comes out negative.
+      if region.cells > 0 { return region }
+    }
+
+    none
+  }
+}
+
+fn Regions.index(self, point: Point) -> Int {
+  (point.y - @ys.low) * (@xs.length() + 1) + (point.x - @xs.low)
+}
+
+fn Regions.add_exit(edit self, point: Point, heading: Heading) {
+  @exits[@index(point)].drawn |= bit(heading)
+  @starts.push((point, heading))
+}
+
+fn Regions.is_followed(self, point: Point, heading: Heading) -> Bool {
+  (@exits[@index(point)].followed & bit(heading)) != 0
+}
+
+// Goes around the region on the left of this edge, and measures it by the shoelace formula.
+fn Regions.follow_border(edit self, start: Point, first_heading: Heading) -> Region {
+  var at = start, heading = first_heading, border = List<Edge>(), twice_area = 0
+  while not @is_followed(at, heading) {
+    @exits[@index(at)].followed |= bit(heading)
+    next = @lattice.moved(at, heading, 1)
+    border.push(Edge.between(at, next))
+    twice_area += at.x * next.y - at.y * next.x
+    at = next
+    heading = @leftmost_exit(at, heading)
+  }
+
+  Region { cells: twice_area * @lattice.cells_per_point / 2, border }
+}
+
+fn Regions.leftmost_exit(self, point: Point, arriving: Heading) -> Heading {
+  drawn = @exits[@index(point)].drawn
+  for notches in 1..@lattice.headings {
+    heading = @lattice.turned(arriving, @lattice.headings / 2 - notches)
+    if (drawn & bit(heading)) != 0 { return heading }
+  }
+
+  panic("a closed walk has no dead ends")
+}
