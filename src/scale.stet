@@ -1,0 +1,49 @@
+// How large a figure prints, and so whether its regions can be colored.
+//
+// Lengths on paper are whole microns, so that equal figures get the same verdict even at the limit.
+import ./lattice { Heading, Lattice, Point, Span }
+import ./regions { Region }
+
+pub const microns_per_mm = 1000
+pub const frame_mm = 180  // the side of the square that a figure is enlarged to fill
+
+// Where a point lands on paper, with y going up, in millionths of a step.
+pub fn on_paper(lattice: Lattice, point: Point) -> Point {
+  match lattice {
+    :square => Point { x: point.x * million, y: point.y * million }
+    :triangular => Point { x: point.x * million + point.y * (million / 2), y: point.y * row_height }
+  }
+}
+
+pub const million = 1_000_000
+const row_height = 866_025  // half the square root of 3, in millionths
+
+// The heading that a figure's x axis is turned to, and the printed length of one step.
+pub data Fit { heading: Heading, step_microns: Int }
+
+// Turns the figure to where it prints largest, so its size doesn't depend on how it was first
+// drawn.
+pub fn best_fit(lattice: Lattice, corners: [Point]) -> Fit {
+  fits = List.filled_by(lattice.headings / 2, heading => fit_at(lattice, corners, heading))
+  fits.max_by(fit => fit.step_microns) else panic("a lattice has headings")
+}
+
+fn fit_at(lattice: Lattice, corners: [Point], heading: Heading) -> Fit {
+  points = corners.map(corner => on_paper(lattice, lattice.rotated(corner, heading)))
+  width = Span.over(points, point => point.x).length()
+  height = Span.over(points, point => point.y).length()
+  Fit { heading, step_microns: frame_mm * microns_per_mm * million / max(width, height) }
+}
+
+// A region's width is four times its area divided by its border. For a square, a triangle or a
+// hexagon that's the largest dot that fits inside. Unlike area alone, it also catches a long
+// sliver.
+pub fn can_color(region: Region, lattice: Lattice, fit: Fit, min_width_mm: Int) -> Bool {
+  cell_area = match lattice {
+    :square => million
+    :triangular => row_height / 2
+  }
+
+  4 * region.cells * cell_area * fit.step_microns / (region.border.size * million * microns_per_mm)
+    >= min_width_mm
+}
