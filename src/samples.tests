@@ -1,4 +1,5 @@
 // Recipes and walks for the other tests.
+import ./figure { Figure }
 import ./walk { Angle, Recipe, Turn, Walk }
 
 pub type ShortList = List<Turn> where 1 <= it.size <= 12
@@ -13,4 +14,8 @@ pub fn recipe_of(angle: Angle, letters: Str) -> Recipe {
 
 pub fn walk_of(angle: Angle, letters: Str) -> Walk {
   recipe_of(angle, letters).closed_walk() else panic("the sample doesn't close")
+}
+
+pub fn figure_of(angle: Angle, letters: Str) -> Figure {
+  Figure.of(walk_of(angle, letters), 1) else panic("the sample can't be colored")
 }

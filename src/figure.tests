@@ -1,0 +1,30 @@
+import ./samples { ShortList, figure_of, walk_of }
+import ./walk { Angle, Recipe }
+
+fn counts(figure: Figure) -> (Int, Int, Int) {
+  (figure.regions.size, figure.shape_count, figure.richness)
+}
+
+test "regions that differ only by a turn count as one shape" {
+  expect counts(figure_of(:quarter, "LLL")) == (4, 1, 4)
+}
+
+// LLRL draws a square of 2 by 2, with a rectangle of 1 by 2 at two of its corners.
+test "richness is regions times shapes" {
+  expect counts(figure_of(:quarter, "LLRL")) == (3, 2, 6)
+  expect counts(figure_of(:third, "LL")) == (3, 1, 3)
+}
+
+test "one small region is enough to leave a figure out" {
+  // A step prints 30 mm long, so the square is 60 mm wide and the rectangles count as 40.
+  walk = walk_of(:quarter, "LLRL")
+  expect Figure.of(walk, 40) is not none
+  expect Figure.of(walk, 41) is none
+}
+
+test "a figure is refused exactly when it's not rich enough" (angle: Angle, turns: ShortList) {
+  walk = Recipe { angle, turns }.closed_walk() else return
+  figure = Figure.of(walk, 0) else panic("every closed walk encloses something")
+  expect Figure.of(walk, 0, figure.richness - 1) == figure
+  expect Figure.of(walk, 0, figure.richness) is none
+}
