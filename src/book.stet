@@ -1,0 +1,21 @@
+// Keeps the richest of the figures that it's offered, each one once.
+import ./figure { Figure }
+
+pub type PageCount = Int where it >= 1
+
+pub type Book { pub readonly max_pages: PageCount, pub readonly figures: List<Figure> }
+
+pub fn Book.new(max_pages: PageCount) -> Book { Book { max_pages, figures: [] } }
+
+// A figure that's no richer than this needn't be offered.
+pub fn Book.richness_to_beat(self) -> Int {
+  if @figures.size < @max_pages { 0 } else { @figures[@max_pages - 1].richness }
+}
+
+// Of two figures that are the same, or are equally rich, the one that's offered first wins.
+pub fn Book.offer(edit self, take figure: Figure) {
+  if @figures.any(kept => kept.shape == figure.shape) { return }
+  place = @figures.find_where(kept => kept.richness < figure.richness) else @figures.size
+  @figures.insert(place, figure)
+  @figures.truncate(@max_pages)
+}
