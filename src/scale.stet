@@ -7,16 +7,20 @@ import ./regions { Region }
 pub const microns_per_mm = 1000
 pub const frame_mm = 180  // the side of the square that a figure is enlarged to fill
 
-// Where a point lands on paper, with y going up, in millionths of a step.
-pub fn on_paper(lattice: Lattice, point: Point) -> Point {
-  match lattice {
-    :square => Point { x: point.x * million, y: point.y * million }
-    :triangular => Point { x: point.x * million + point.y * (million / 2), y: point.y * row_height }
-  }
-}
-
 pub const million = 1_000_000
 const row_height = 866_025  // half the square root of 3, in millionths
+
+// Where the corners land once they're turned to a heading, in millionths of a step, with y going
+// up.
+pub fn on_paper(lattice: Lattice, corners: [Point], heading: Heading) -> List<Point> {
+  corners.map(corner => {
+    Point { x, y } = lattice.rotated(corner, heading)
+    match lattice {
+      :square => Point { x: x * million, y: y * million }
+      :triangular => Point { x: x * million + y * (million / 2), y: y * row_height }
+    }
+  })
+}
 
 // The heading that a figure's x axis is turned to, and the printed length of one step.
 pub data Fit { heading: Heading, step_microns: Int }
@@ -29,7 +33,7 @@ pub fn best_fit(lattice: Lattice, corners: [Point]) -> Fit {
 }
 
 fn fit_at(lattice: Lattice, corners: [Point], heading: Heading) -> Fit {
-  points = corners.map(corner => on_paper(lattice, lattice.rotated(corner, heading)))
+  points = on_paper(lattice, corners, heading)
   width = Span.over(points, point => point.x).length()
   height = Span.over(points, point => point.y).length()
   Fit { heading, step_microns: frame_mm * microns_per_mm * million / max(width, height) }

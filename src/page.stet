@@ -1,0 +1,94 @@
+// Draws one page of the book as SVG: the figure to color, and under it the recipe. Units are mm.
+import markup
+import ./figure { Figure }
+import ./lattice { Span }
+import ./scale { frame_mm, microns_per_mm, million }
+import ./walk { Recipe }
+
+// A square on the page, given by its center.
+data Frame { x: F64, y: F64, side: F64 }
+
+const main_frame = Frame { x: 105.0, y: 120.0, side: F64(frame_mm) }
+const guide_frame = Frame { x: 38.0, y: 242.0, side: 46.0 }
+
+// The page is as wide as A4 and as tall as US Letter, so it prints at full size on both.
+pub fn render(figure: Figure, number: Int) -> Text {
+  outline = points_text(placed(figure, main_frame))
+  regions = figure.regions.size.with_noun("region", "regions")
+  shapes = figure.shape_count.with_noun("shape", "shapes")
+  svg: Html = """
+    <svg xmlns="http://www.w3.org/2000/svg" width="210mm" height="279mm" viewBox="0 0 210 279" font-family="Helvetica, Arial, sans-serif" stroke-linejoin="round" stroke-linecap="round">
+    <title>Rosette {number}</title>
+    <rect width="210" height="279" fill="white"/>
+    <text x="15" y="20" font-size="8" font-weight="bold">Rosette {number}</text>
+    <text x="195" y="20" font-size="4" text-anchor="end">{regions} in {shapes}</text>
+    <polygon points="{outline}" fill="none" stroke="black" stroke-width="0.6"/>
+    {guide(figure)}
+    {instructions(figure)}
+    </svg>
+    """
+
+  svg.xml() + "\n"
+}
+
+// A small copy of the figure, which shows where the walk starts and where its first round goes.
+fn guide(figure: Figure) -> Html {
+  corners = placed(figure, guide_frame)
+  (x, y) = corners[0]
+  first_round = points_text((corners + [(x, y)])[..figure.walk.recipe.turns.size + 1])
+  """
+    <polygon points="{points_text(corners)}" fill="none" stroke="#aaa" stroke-width="0.25"/>
+    <polyline points="{first_round}" fill="none" stroke="black" stroke-width="0.55"/>
+    <circle cx="{x.to_fixed(3)}" cy="{y.to_fixed(3)}" r="0.9"/>
+    """
+}
+
+fn instructions(figure: Figure) -> Html {
+  recipe = figure.walk.recipe
+  times = figure.walk.rounds.with_noun("time", "times")
+  """
+    <text x="70" y="223" font-size="5" font-weight="bold">Walking recipe</text>
+    <text x="70" y="229" font-size="3.6">Start at the dot. Walk each number of steps, then turn {recipe.angle.degrees}° left or right.</text>
+    <text x="70" y="234" font-size="3.6">Walk the whole list {times}. A step in the big picture is {step_mm(figure).to_fixed(1)} mm.</text>
+    {move_lines(recipe)}
+    """
+}
+
+// There's room for four lines of six moves. A longer list is set in smaller type.
+fn move_lines(recipe: Recipe) -> List<Html> {
+  moves = List.filled_by(recipe.turns.size, index => "{index + 1} {recipe.turns[index].name}")
+  per_line = max(6, moves.size.ceil_div(4))
+  font_size = (25.0 / F64(per_line)).to_fixed(2)
+  var lines = List<Html>()
+  for line in moves.chunks(per_line) {
+    y = 243 + 7 * lines.size
+    lines.push("""
+      <text x="70" y="{y}" font-size="{font_size}" font-weight="bold" class="moves">{line.join(" · ")}</text>
+      """)
+  }
+
+  lines
+}
+
+fn step_mm(figure: Figure) -> F64 { F64(figure.fit.step_microns) / F64(microns_per_mm) }
+
+// Centers the figure's corners in a frame. SVG's y goes down, so it's flipped to keep left turns
+// left.
+fn placed(figure: Figure, frame: Frame) -> List<(F64, F64)> {
+  points = scale.on_paper(figure.walk.lattice(), figure.walk.corners(), figure.fit.heading)
+  middle_x = middle(Span.over(points, point => point.x))
+  middle_y = middle(Span.over(points, point => point.y))
+  zoom = step_mm(figure) / F64(million) * frame.side / F64(frame_mm)
+  points.map(
+    point => (
+      frame.x + (F64(point.x) - middle_x) * zoom,
+      frame.y - (F64(point.y) - middle_y) * zoom,
+    )
+  )
+}
+
+fn middle(span: Span) -> F64 { F64(span.low + span.high) / 2.0 }
+
+fn points_text(points: [(F64, F64)]) -> Text {
+  points.map(((x, y)) => "{x.to_fixed(3)},{y.to_fixed(3)}").join(" ")
+}
