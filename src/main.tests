@@ -1,5 +1,5 @@
 // These tests run the real main on a simulated machine.
-import server/scenarios { CommandResult, read_file, run_command }
+import server/scenarios { CommandResult, check_concurrent, read_file, run_command, write_file }
 import ./page
 import ./samples { figure_of }
 
@@ -66,4 +66,21 @@ test "a folder that can't be made exits with 3, before the search" with scenario
     expect ran.exit_code == 3
     expect ran.stderr.starts_with("rosettes: \"notes.txt\": ")
   })
+}
+
+test "a shorter book replaces a longer one, and leaves other files alone" with scenarios {
+  with_tool(() => {
+    others = ["rosette-60-03.svg", "rosette-90-3.svg", "rosette-90-03", "my-rosette-90-03.svg"]
+    expect run_command("90 3 --pages 3").exit_code == 0
+    for name in others { write_file("book/{name}", "mine") }
+
+    expect run_command("90 5 --pages 2").exit_code == 0
+    expect read_file("book/rosette-90-02.svg") is not none
+    expect read_file("book/rosette-90-03.svg") is none
+    for name in others { expect read_file("book/{name}") == "mine" }
+  })
+}
+
+test "two runs at once don't mix their pages" with scenarios {
+  with_tool(() => check_concurrent("90 3 --pages 3", "90 5 --pages 2"))
 }
