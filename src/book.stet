@@ -4,6 +4,13 @@ import ./figure { Figure }
 pub type PageCount = Int where it >= 1
 
 pub type Book { pub readonly max_pages: PageCount, pub readonly figures: List<Figure> }
+  claim @figures.size <= @max_pages
+  claim every later in 0..@figures.size {
+    every earlier in 0..later { @figures[earlier].shape != @figures[later].shape }
+  }
+  claim every later in 0..@figures.size {
+    every earlier in 0..later { @figures[earlier].richness >= @figures[later].richness }
+  }
 
 pub fn Book.new(max_pages: PageCount) -> Book { Book { max_pages, figures: [] } }
 
@@ -14,8 +21,18 @@ pub fn Book.richness_to_beat(self) -> Int {
 
 // Of two figures that are the same, or are equally rich, the one that's offered first wins.
 pub fn Book.offer(edit self, take figure: Figure) {
+  // A figure is only turned away or dropped if it's a repeat, or the book is full of others as
+  // rich.
+  claim @figures.any(kept => kept.shape == (old figure).shape) or @outranks(old figure)
+  claim every earlier in old @figures { @figures.has(earlier) or @outranks(earlier) }
+  claim every kept in @figures { kept == old figure or (old @figures).has(kept) }
+
   if @figures.any(kept => kept.shape == figure.shape) { return }
   place = @figures.find_where(kept => kept.richness < figure.richness) else @figures.size
   @figures.insert(place, figure)
   @figures.truncate(@max_pages)
+}
+
+spec fn Book.outranks(self, figure: Figure) -> Bool {
+  @figures.size == @max_pages and every kept in @figures { kept.richness >= figure.richness }
 }
