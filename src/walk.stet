@@ -1,4 +1,6 @@
 // Follows a recipe, and decides whether its walk closes.
+part walk_proof
+
 import ./lattice { Edge, Heading, Lattice, Point, origin }
 
 // `notches` is how many of the lattice's directions one turn passes.
@@ -28,12 +30,45 @@ fn Turtle.advance(edit self, steps: Int, turn: Turn, angle: Angle) {
 
 // Returns how many rounds bring the turtle home, or none if it wanders off forever.
 pub fn Recipe.rounds_to_close(self) -> Int? {
-  var turtle = Turtle {}
-  for index, turn in @turns { turtle.advance(index + 1, turn, @angle) }
+  claim if result is some(rounds) { 1 <= rounds <= 6 and after_rounds(self, rounds) == home() }
+  claim if result is some(rounds) {
+    every fewer in 1..rounds { after_rounds(self, fewer) != home() }
+  }
 
-  // A round that keeps the heading moves the turtle the same way each time. Any other round rotates
-  // it about a fixed center, so it's home as soon as its heading is.
-  if turtle.heading == 0 and turtle.at != origin { return none }
+  claim if result is none {
+    every rounds: Int {
+      if rounds >= 1 { after_rounds(self, rounds) != home() }
+    }
+  }
+
+  var turtle = Turtle {}
+  for index, turn in @turns {
+    invariant turtle.pose(@angle) == after_list(@angle, @turns[..index], home())
+
+    turtle.advance(index + 1, turn, @angle)
+  }
+
+  prove turtle.pose(@angle) == after_rounds(self, 1)
+
+  // A round that keeps the heading moves the turtle the same way each time.
+  if turtle.heading == 0 {
+    if turtle.at == origin { return 1 }
+    prove every rounds: Int {
+      if rounds >= 1 { after_rounds(self, rounds) != home() }
+    } by {
+      drifts(self, rounds)
+    }
+
+    return none
+  }
+
+  // Any other round rotates it about a fixed center, so it's home as soon as its heading is.
+  prove every rounds in 1..=6 {
+    (after_rounds(self, rounds) == home()) == (rounds * turtle.pose(@angle).degrees % 360 == 0)
+  } by {
+    circles(self, rounds)
+  }
+
   headings = @angle.lattice.headings
   headings / headings.gcd(turtle.heading)
 }
