@@ -6,6 +6,10 @@
 - **Which angle is given?** The one that the turtle turns through, so 120 makes a triangle's corner.
 - **When has a walk closed?** When a round of the list ends where the first began, facing the same
   way. A walk that does so in one round counts, though it has no rosette's symmetry.
+- **What's richest?** The most regions times different region shapes. Regions have the same shape if
+  one could be laid on the other, so a large and a small square are two shapes.
+- **What's too small to color?** A region under 5 mm wide, as README.md measures it, once the figure
+  is enlarged to fill a square of 180 mm. The teacher can choose another width.
 
 ## Rules that must always hold
 1. A walk is called closed exactly when repeating its list brings the turtle home.
@@ -14,3 +18,14 @@
 4. Every region on every page is large enough to color.
 5. The richest figure comes first, and none that's left out for lack of room is richer than one that's in.
 6. Every figure fits on its page.
+
+## Other rules
+- Among figures that are the same or equally rich, the shorter list wins, and then left before right.
+- Every recipe starts with a left turn, and the progress lines count only those lists. The rest are
+  their mirror images.
+- A figure is turned on its lattice to where it prints largest.
+- Regions are measured to the middle of their lines, which are 0.6 mm thick.
+- Saving a book removes that angle's higher-numbered pages from the folder, and no other file.
+- If no figure can be colored, the earlier pages stay.
+- Each page is saved whole. A run that's stopped while it saves can leave pages from two books, until
+  it's run again.
