@@ -21,8 +21,7 @@ pub fn Book.richness_to_beat(self) -> Int {
 
 // Of two figures that are the same, or are equally rich, the one that's offered first wins.
 pub fn Book.offer(edit self, take figure: Figure) {
-  // A figure is only turned away or dropped if it's a repeat, or the book is full of others as
-  // rich.
+  // A figure is only left out if it's a repeat, or the book is full of others at least as rich.
   claim @figures.any(kept => kept.shape == (old figure).shape) or @outranks(old figure)
   claim every earlier in old @figures { @figures.has(earlier) or @outranks(earlier) }
   claim every kept in @figures { kept == old figure or (old @figures).has(kept) }

@@ -8,8 +8,7 @@ import ./folder { page_name, save_book }
 import ./search { Request }
 import ./walk { Angle }
 
-// Makes a coloring book of spirolaterals: walks that repeat the steps 1, 2, 3 … with a turn after
-// each.
+// Makes a coloring book of spirolaterals, which repeat the steps 1, 2, 3 … and turn after each.
 data Options {
   angle: Int,               // degrees in each turn: 60, 90 or 120
   max_length: Positive,     // the longest list of steps to try; each one more doubles the time

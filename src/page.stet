@@ -72,8 +72,7 @@ fn move_lines(recipe: Recipe) -> List<Html> {
 
 fn step_mm(figure: Figure) -> F64 { F64(figure.fit.step_microns) / F64(microns_per_mm) }
 
-// Centers the figure's corners in a frame. SVG's y goes down, so it's flipped to keep left turns
-// left.
+// Centers the corners in a frame. SVG's y goes down, so it's flipped to keep left turns left.
 fn placed(figure: Figure, frame: Frame) -> List<(F64, F64)> {
   points = scale.on_paper(figure.walk.lattice(), figure.walk.corners(), figure.fit.heading)
   middle_x = middle(Span.over(points, point => point.x))

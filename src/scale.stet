@@ -10,8 +10,7 @@ pub const frame_mm = 180  // the side of the square that a figure is enlarged to
 pub const million = 1_000_000
 const row_height = 866_025  // half the square root of 3, in millionths
 
-// Where the corners land once they're turned to a heading, in millionths of a step, with y going
-// up.
+// Where the corners land when turned to a heading, in millionths of a step, with y going up.
 pub fn on_paper(lattice: Lattice, corners: [Point], heading: Heading) -> List<Point> {
   corners.map(corner => {
     Point { x, y } = lattice.rotated(corner, heading)
@@ -25,8 +24,7 @@ pub fn on_paper(lattice: Lattice, corners: [Point], heading: Heading) -> List<Po
 // The heading that a figure's x axis is turned to, and the printed length of one step.
 pub data Fit { heading: Heading, step_microns: Int }
 
-// Turns the figure to where it prints largest, so its size doesn't depend on how it was first
-// drawn.
+// Turns the figure to where it prints largest, so its size doesn't depend on how it was drawn.
 pub fn best_fit(lattice: Lattice, corners: [Point]) -> Fit {
   fits = List.filled_by(lattice.headings / 2, heading => fit_at(lattice, corners, heading))
   fits.max_by(fit => fit.step_microns) else panic("a lattice has headings")
@@ -40,8 +38,7 @@ fn fit_at(lattice: Lattice, corners: [Point], heading: Heading) -> Fit {
 }
 
 // A region's width is four times its area divided by its border. For a square, a triangle or a
-// hexagon that's the largest dot that fits inside. Unlike area alone, it also catches a long
-// sliver.
+// hexagon that's the largest dot that fits inside. Unlike area alone, it catches a long sliver.
 pub fn can_color(region: Region, lattice: Lattice, fit: Fit, min_width_mm: Int) -> Bool {
   cell_area = match lattice {
     :square => million
