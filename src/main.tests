@@ -24,6 +24,28 @@ test "it saves the richest figures, and lists them" with scenarios {
   })
 }
 
+test "README.md's example prints what's shown there" with scenarios {
+  set_time_limit(120s)
+  with_tool(() => {
+    ran = run_command("60 13 --pages 3")
+    expect ran.exit_code == 0
+    expect ran.stdout.lines() == [
+      "rosette-60-01.svg  LLRRRRLRRRRRR x6  73 regions in 13 shapes, richness 949",
+      "rosette-60-02.svg  LRLLLLLRRRRRL x6  73 regions in 12 shapes, richness 876",
+      "rosette-60-03.svg  LLRRRRRLRRRRL x6  61 regions in 9 shapes, richness 549",
+    ]
+  })
+}
+
+test "the defaults are 12 pages and 5 mm" with scenarios {
+  set_time_limit(120s)
+  with_tool(() => {
+    listing = run_command("60 9").stdout
+    expect listing.lines().size == 12
+    expect [4, 5, 6].filter(mm => run_command("60 9 --min-width {mm}").stdout == listing) == [5]
+  })
+}
+
 test "--out makes the folder that it names" with scenarios {
   with_tool(() => {
     expect run_command("120 1 --out class/spring").exit_code == 0
