@@ -27,5 +27,5 @@
 - Regions are measured to the middle of their lines, which are 0.6 mm thick.
 - Saving a book removes that angle's higher-numbered pages from the folder, and no other file.
 - If no figure can be colored, the earlier pages stay.
-- Each page is saved whole. A run that's stopped while it saves can leave pages from two books, until
-  it's run again.
+- Each page is saved whole. A run that's stopped or fails while it saves can leave pages from two
+  books, until it's run again.

@@ -90,6 +90,48 @@ test "a folder that can't be made exits with 3, before the search" with scenario
   })
 }
 
+test "a page that can't be saved exits with 3, and nothing is listed" with scenarios {
+  with_tool(() => {
+    write_file("book/rosette-90-02.svg/notes.txt", "a folder is in the page's way")
+    ran = run_command("90 3")
+    expect ran.exit_code == 3 and ran.stdout == ""
+    expect ran.stderr.lines().last() == `rosettes: "book/rosette-90-02.svg": it's a folder`
+  })
+}
+
+fn saved_pages() -> List<Text?> {
+  List.filled_by(3, index => read_file("book/rosette-90-0{index + 1}.svg"))
+}
+
+test "a full disk exits with 3, and keeps the earlier book" with scenarios {
+  with_tool(() => {
+    expect run_command("90 3 --pages 3").exit_code == 0
+    earlier = saved_pages()
+
+    scenarios.set_disk_fault(:full)
+    ran = run_command("90 5 --pages 2")
+    expect ran.exit_code == 3 and ran.stdout == ""
+    expect saved_pages() == earlier
+  })
+}
+
+test "whatever stops a run, each page is whole, and another run mends the book" with scenarios {
+  with_tool(() => {
+    expect run_command("90 5 --pages 2").exit_code == 0
+    wanted = saved_pages()
+    expect run_command("90 3 --pages 3").exit_code == 0
+    earlier = saved_pages()
+
+    ran = simulate(() => run_command("90 5 --pages 2"))
+    for index, saved in saved_pages() {
+      expect saved == wanted[index] or (ran.exit_code != 0 and saved == earlier[index])
+    }
+
+    expect run_command("90 5 --pages 2").exit_code == 0
+    expect saved_pages() == wanted
+  })
+}
+
 test "a shorter book replaces a longer one, and leaves other files alone" with scenarios {
   with_tool(() => {
     others = ["rosette-60-03.svg", "rosette-90-3.svg", "rosette-90-03", "my-rosette-90-03.svg"]
