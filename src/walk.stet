@@ -15,14 +15,26 @@ pub type Turn = left | right
 // One round is: walk 1 step and take the first turn, walk 2 and take the second, and so on.
 pub data Recipe { angle: Angle, turns: List<Turn> }
 
-// A closed walk. Each stroke ends where the next begins, and the last where the first begins.
-pub data Walk { recipe: Recipe, rounds: Int, strokes: List<Stroke> }
+// A closed walk.
+pub type Walk {
+  pub readonly recipe: Recipe,
+  pub readonly rounds: Int,
+  pub readonly strokes: List<Stroke>,
+}
+  // Its strokes are the lines that a turtle draws by following the recipe until it's first home.
+  claim @strokes.map(stroke => stroke.line(@recipe.angle)) == lines_of_rounds(@recipe, @rounds)
+  claim @rounds >= 1 and after_rounds(@recipe, @rounds) == home()
+  claim every fewer in 1..@rounds { after_rounds(@recipe, fewer) != home() }
+  // So the outline has no gap for color to leak through.
+  claim leads_to(@recipe.angle, @strokes, origin)
 
 pub data Stroke { from: Point, heading: Heading, steps: Int }
 
 data Turtle { at: Point = origin, heading: Heading = 0 }
 
 fn Turtle.advance(edit self, steps: Int, turn: Turn, angle: Angle) {
+  claim @pose(angle) == after_move(angle, (old self).pose(angle), steps, turn)
+
   @at = angle.lattice.moved(@at, @heading, steps)
   @heading =
     angle.lattice.turned(@heading, if turn is :left { angle.notches } else { -angle.notches })
@@ -75,10 +87,23 @@ pub fn Recipe.rounds_to_close(self) -> Int? {
 
 // Returns none if the walk never closes.
 pub fn Recipe.closed_walk(self) -> Walk? {
+  claim (result is none) == (@rounds_to_close() is none)
+  claim if result is some(walk) { walk.recipe == self }
+
   rounds = try @rounds_to_close()
   var turtle = Turtle {}, strokes = List<Stroke>()
-  for _ in 0..rounds {
+  for round in 0..rounds {
+    invariant turtle.pose(@angle) == after_rounds(self, round)
+    invariant strokes.map(stroke => stroke.line(@angle)) == lines_of_rounds(self, round)
+    invariant leads_to(@angle, strokes, turtle.at)
+
+    spec start = after_rounds(self, round)
     for index, turn in @turns {
+      invariant turtle.pose(@angle) == after_list(@angle, @turns[..index], start)
+      invariant strokes.map(stroke => stroke.line(@angle))
+        == lines_of_rounds(self, round) + lines_of_list(@angle, @turns[..index], start)
+      invariant leads_to(@angle, strokes, turtle.at)
+
       strokes.push(Stroke { from: turtle.at, heading: turtle.heading, steps: index + 1 })
       turtle.advance(index + 1, turn, @angle)
     }

@@ -1,4 +1,5 @@
-// What it means for a walk to close, and why one round is enough to tell. None of this is built.
+// What a recipe draws, what it means for it to close, and why one round is enough to tell. None of
+// this is built.
 part of walk
 
 // A turtle that just follows its recipe, and counts its direction in degrees.
@@ -39,6 +40,38 @@ spec fn after_rounds(recipe: Recipe, rounds: Int) -> Pose {
 
   if rounds <= 0 { return home() }
   after_list(recipe.angle, recipe.turns, after_rounds(recipe, rounds - 1))
+}
+
+spec data Line { from: Pose, steps: Int }
+
+spec fn lines_of_list(angle: Angle, turns: [Turn], from: Pose) -> List<Line> {
+  if turns.is_empty() { return [] }
+  before = turns[..turns.size - 1]
+  last = Line { from: after_list(angle, before, from), steps: turns.size }
+  lines_of_list(angle, before, from) + [last]
+}
+
+spec fn lines_of_rounds(recipe: Recipe, rounds: Int) -> List<Line> {
+  if rounds <= 0 { return [] }
+  lines_of_rounds(recipe, rounds - 1)
+    + lines_of_list(recipe.angle, recipe.turns, after_rounds(recipe, rounds - 1))
+}
+
+spec fn Stroke.line(self, angle: Angle) -> Line {
+  Line { from: Turtle { at: @from, heading: @heading }.pose(angle), steps: @steps }
+}
+
+spec fn Stroke.ends_at(self, angle: Angle, point: Point) -> Bool {
+  end = forward(@line(angle).from, @steps)
+  end.x == point.x and end.y == point.y
+}
+
+// The strokes go from the origin to `end`, and each begins where the one before it ends.
+spec fn leads_to(angle: Angle, strokes: [Stroke], end: Point) -> Bool {
+  last = strokes.last() else return end == origin
+  strokes[0].from == origin
+    and last.ends_at(angle, end)
+    and every next in 1..strokes.size { strokes[next - 1].ends_at(angle, strokes[next].from) }
 }
 
 spec fn degrees_between_axes(angle: Angle) -> Int {
