@@ -66,6 +66,9 @@ pub data Span { low: Int, high: Int }
 
 pub fn Span.over(points: [Point], measure: fn(Point) -> Int) -> Span {
   require not points.is_empty()
+  claim every point in points { result.low <= measure(point) <= result.high }
+  claim any point in points { measure(point) == result.low }
+  claim any point in points { measure(point) == result.high }
 
   var low = measure(points[0]), high = low
   for point in points {

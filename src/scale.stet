@@ -26,25 +26,88 @@ pub data Fit { heading: Heading, step_microns: Int }
 
 // Turns the figure to where it prints largest, so its size doesn't depend on how it was drawn.
 pub fn best_fit(lattice: Lattice, corners: [Point]) -> Fit {
+  claim result.heading < lattice.headings
+  claim fits_frame(lattice, corners, result.heading, result.step_microns)
+
+  // It would fit no larger at any heading. The other half of them are these upside down.
+  claim every heading in 0..lattice.headings / 2 {
+    not fits_frame(lattice, corners, heading, result.step_microns + 1)
+  }
+
   fits = List.filled_by(lattice.headings / 2, heading => fit_at(lattice, corners, heading))
   fits.max_by(fit => fit.step_microns) else panic("a lattice has headings")
 }
 
 fn fit_at(lattice: Lattice, corners: [Point], heading: Heading) -> Fit {
+  claim result.heading == heading and result.step_microns >= 0
+  claim every microns: Int {
+    if microns >= 0 {
+      fits_frame(lattice, corners, heading, microns) == (microns <= result.step_microns)
+    }
+  }
+
   points = on_paper(lattice, corners, heading)
   width = Span.over(points, point => point.x).length()
   height = Span.over(points, point => point.y).length()
   Fit { heading, step_microns: frame_mm * microns_per_mm * million / max(width, height) }
 }
 
+// No two corners print more than 180 mm apart, across the page or down it.
+pub spec fn fits_frame(
+  lattice: Lattice,
+  corners: [Point],
+  heading: Heading,
+  step_microns: Int,
+) -> Bool {
+  points = on_paper(lattice, corners, heading)
+  every a in points {
+    every b in points {
+      max(a.x - b.x, a.y - b.y) * step_microns <= 180_000 * million
+    }
+  }
+}
+
 // A region's width is four times its area divided by its border. For a square, a triangle or a
 // hexagon that's the largest dot that fits inside. Unlike area alone, it catches a long sliver.
 pub fn can_color(region: Region, lattice: Lattice, fit: Fit, min_width_mm: Int) -> Bool {
+  // Rounding never lets a narrow region pass, or refuses one that has a thousandth to spare.
+  claim if min_width_mm >= 1 and result { is_as_wide_as(region, lattice, fit, min_width_mm * 1000) }
+  claim if min_width_mm >= 0 and is_as_wide_as(region, lattice, fit, min_width_mm * 1001) { result }
+
   cell_area = match lattice {
     :square => million
     :triangular => row_height / 2
   }
 
+  proof root_three_is_close(region.cells * fit.step_microns, min_width_mm * region.border.size)
   4 * region.cells * cell_area * fit.step_microns / (region.border.size * million * microns_per_mm)
     >= min_width_mm
+}
+
+// The width with no rounding. A triangular cell's area is a quarter of the square root of 3, so
+// there both sides are squared.
+pub spec fn is_as_wide_as(region: Region, lattice: Lattice, fit: Fit, microns: Int) -> Bool {
+  room = region.cells * fit.step_microns
+  needed = microns * region.border.size
+  match lattice {
+    :square => 4 * room >= needed
+    :triangular => room >= 0 and 3 * room * room >= needed * needed
+  }
+}
+
+// The code's square root of 3 is 1.732048, which is too small by less than a thousandth.
+proof fn root_three_is_close(room: Int, mm: Int) {
+  claim if mm >= 0 and 1_732_048 * room >= 1000 * mm * million {
+    3 * room * room >= (1000 * mm) * (1000 * mm)
+  }
+
+  claim if room >= 0 and 3 * room * room >= (1001 * mm) * (1001 * mm) {
+    1_732_048 * room >= 1000 * mm * million
+  }
+
+  squares_keep_order(1000 * mm * million, 1_732_048 * room)
+}
+
+proof fn squares_keep_order(a: Int, b: Int) {
+  claim if a >= 0 and b >= 0 { (a <= b) == (a * a <= b * b) }
 }
