@@ -1,20 +1,46 @@
 // A closed walk that's fit to color, and how rich it is.
+import ./lattice { Lattice }
 import ./regions { Region, enclosed_by }
 import ./scale { Fit }
 import ./shape { Shape }
 import ./walk { Walk }
 
-pub data Figure {
-  walk: Walk,
-  shape: Shape,
-  fit: Fit,
-  regions: List<Region>,
-  shape_count: Int,  // how many different shapes the regions have
-  richness: Int,
+pub type Figure {
+  pub readonly walk: Walk,
+  pub readonly shape: Shape,
+  pub readonly fit: Fit,
+  pub readonly regions: List<Region>,
+  pub readonly shape_count: Int,  // how many different shapes the regions have
+  pub readonly richness: Int,
+}
+  // The walk decides all the rest, so a claim about every Figure is about every closed walk.
+  claim @shape == Shape(@walk.lattice(), @walk.edges())
+  claim @fit == scale.best_fit(@walk.lattice(), @walk.corners())
+  claim @regions == enclosed_by(@walk).remaining()
+  claim @shape_count == count_shapes(@walk.lattice(), @regions)
+  claim @richness == @regions.size * @shape_count
+
+pub spec fn Figure.has_no_region_under(self, microns: Int) -> Bool {
+  every region in @regions { scale.is_as_wide_as(region, @walk.lattice(), @fit, microns) }
 }
 
 // Returns none if any region would print too small to color, or if the figure isn't rich enough.
 pub fn Figure.of(walk: Walk, min_width_mm: Int, richer_than: Int = 0) -> Figure? {
+  claim if result is some(figure) { figure.walk == walk and figure.richness > richer_than }
+  claim if result is some(figure) and min_width_mm >= 1 {
+    figure.has_no_region_under(min_width_mm * 1000)
+  }
+
+  // The shortcuts never refuse a figure that's rich enough, and has a thousandth of its width to
+  // spare.
+  claim if result is none and min_width_mm >= 0 {
+    every figure: Figure {
+      if figure.walk == walk and figure.has_no_region_under(min_width_mm * 1001) {
+        figure.richness <= richer_than
+      }
+    }
+  }
+
   lattice = walk.lattice()
   fit = scale.best_fit(lattice, walk.corners())
   var regions = List<Region>()
@@ -26,10 +52,16 @@ pub fn Figure.of(walk: Walk, min_width_mm: Int, richer_than: Int = 0) -> Figure?
   // Comparing shapes is the slow part, and most figures would lose even if all of theirs differed.
   if richness_of(regions.size, regions.size) <= richer_than { return none }
 
-  shape_count = Set.of(regions.map(region => Shape(lattice, region.border))).size
+  shape_count = count_shapes(lattice, regions)
   richness = richness_of(regions.size, shape_count)
   if richness <= richer_than { return none }
   Figure { walk, shape: Shape(lattice, walk.edges()), fit, regions, shape_count, richness }
+}
+
+fn count_shapes(lattice: Lattice, regions: [Region]) -> Int {
+  claim result <= regions.size
+
+  Set.of(regions.map(region => Shape(lattice, region.border))).size
 }
 
 // Regions alone would favor plain grids, and shapes alone would favor figures with little symmetry.

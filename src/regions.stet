@@ -44,16 +44,40 @@ pub fn enclosed_by(walk: Walk) -> Regions {
 
 pub Regions is Iterator {
   fn next(edit self) -> Region? {
-    while @starts.pop() is some((point, heading)) {
-      if @is_followed(point, heading) { continue }
-      region = @follow_border(point, heading)
+    claim if result is some(region) { (old self).remaining() == [region] + @remaining() }
+    claim if result is none { (old self).remaining().is_empty() }
 
-      // The border of the outside runs clockwise, so its area comes out negative.
-      if region.cells > 0 { return region }
-    }
-
-    none
+    @find_region()
   }
+}
+
+// The regions that haven't been given yet.
+pub spec fn Regions.remaining(self) -> List<Region> {
+  decreases @starts.size
+
+  (region, rest) = @split_first() else return []
+  [region] + rest.remaining()
+}
+
+// For claims, which can't call a method that edits.
+fn Regions.split_first(self) -> (Region, Regions)? {
+  claim if result is some((_, rest)) { rest.starts.size < @starts.size }
+
+  var rest = copy self
+  region = try rest.find_region()
+  (region, rest)
+}
+
+fn Regions.find_region(edit self) -> Region? {
+  while @starts.pop() is some((point, heading)) {
+    if @is_followed(point, heading) { continue }
+    region = @follow_border(point, heading)
+
+    // The border of the outside runs clockwise, so its area comes out negative.
+    if region.cells > 0 { return region }
+  }
+
+  none
 }
 
 fn Regions.index(self, point: Point) -> Int {
