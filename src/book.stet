@@ -16,6 +16,10 @@ pub fn Book.new(max_pages: PageCount) -> Book { Book { max_pages, figures: [] } 
 
 // A figure that's no richer than this needn't be offered.
 pub fn Book.richness_to_beat(self) -> Int {
+  claim every figure: Figure {
+    if 0 < figure.richness <= result { @accounts_for(figure) }
+  }
+
   if @figures.size < @max_pages { 0 } else { @figures[@max_pages - 1].richness }
 }
 
@@ -26,6 +30,15 @@ pub fn Book.offer(edit self, take figure: Figure) {
   claim every earlier in old @figures { @figures.has(earlier) or @outranks(earlier) }
   claim every kept in @figures { kept == old figure or (old @figures).has(kept) }
 
+  // What's offered is accounted for, and no later offer undoes that.
+  claim if (old @figures).all(kept => kept.walk.recipe.angle == (old figure).walk.recipe.angle) {
+    @accounts_for(old figure)
+  }
+
+  claim every other: Figure {
+    if (old self).accounts_for(other) { @accounts_for(other) }
+  }
+
   if @figures.any(kept => kept.shape == figure.shape) { return }
   place = @figures.find_where(kept => kept.richness < figure.richness) else @figures.size
   @figures.insert(place, figure)
@@ -34,4 +47,16 @@ pub fn Book.offer(edit self, take figure: Figure) {
 
 spec fn Book.outranks(self, figure: Figure) -> Bool {
   @figures.size == @max_pages and every kept in @figures { kept.richness >= figure.richness }
+}
+
+// The figure's drawing is in the book, or one way to walk it lost to every figure in a full book.
+// That each way to walk a drawing gets the same score is only tested.
+pub spec fn Book.accounts_for(self, figure: Figure) -> Bool {
+  opaque
+
+  any twin: Figure {
+    twin.shape == figure.shape
+      and twin.walk.recipe.angle == figure.walk.recipe.angle
+      and (@figures.has(twin) or @outranks(twin))
+  }
 }

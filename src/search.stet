@@ -1,10 +1,13 @@
 // Tries every list of left and right turns, shortest first.
+part search_proof
+
 import parallel
 import ./book { Book, PageCount }
 import ./figure { Figure }
 import ./walk { Angle, Recipe, Turn }
 
 pub data Request { angle: Angle, max_length: Int, max_pages: PageCount, min_width_mm: Int }
+  where min_width_mm >= 1
 
 // How many lists of one length were tried, and how many of those close.
 pub data Tally { length: Int, tried: Int = 0, closed: Int = 0 }
@@ -13,29 +16,48 @@ pub data Tally { length: Int, tried: Int = 0, closed: Int = 0 }
 const batch_size = 512
 
 pub fn make_book(request: Request, after_each_length: fn(Tally)) -> Book {
+  // Each figure has the angle and a length that were asked for, and all its regions can be colored.
+  claim request.allows(result)
+
+  // No list that starts with a left turn is missed, for all the batching and shortcuts.
+  claim request.is_searched(result, request.max_length)
+
   var book = Book(request.max_pages)
-  for length in 1..=request.max_length { after_each_length(try_length(edit book, request, length)) }
+  for length in 1..=request.max_length {
+    invariant request.allows(book) and request.is_searched(book, length - 1)
+
+    after_each_length(try_length(edit book, request, length))
+  }
+
   book
 }
 
 fn try_length(edit book: Book, request: Request, length: Int) -> Tally {
+  proved require request.allows(book), 1 <= length <= request.max_length
+  proved require request.is_searched(book, length - 1)
+  claim request.allows(book) and request.is_searched(book, length)
+
   var recipe = Recipe { angle: request.angle, turns: List.filled(length, Turn.left) }
   var tally = Tally { length }, batch = List<Recipe>()
   loop {
+    invariant request.allows(book) and request.is_searched(book, length - 1)
+    invariant request.covers(recipe) and recipe.turns.size == length
+    invariant every waiting in batch { request.covers(waiting) }
+    invariant request.has_tried(book, batch, length, rank(recipe.turns))
+
     tally.tried += 1
     if recipe.rounds_to_close() is not none {
       tally.closed += 1
       batch.push(recipe)
     }
 
-    if batch.size == batch_size {
-      offer_all(edit book, replace(edit batch, []), request.min_width_mm)
-    }
+    if batch.size == batch_size { offer_all(edit book, replace(edit batch, []), request) }
 
+    prove request.has_tried(book, batch, length, rank(recipe.turns) + 1)
     if not advance(edit recipe.turns) { break }
   }
 
-  offer_all(edit book, batch, request.min_width_mm)
+  offer_all(edit book, batch, request)
   tally
 }
 
@@ -43,26 +65,88 @@ fn try_length(edit book: Book, request: Request, length: Int) -> Tally {
 // stays left, since a list that starts with a right turn draws the mirror image of one that
 // doesn't.
 fn advance(edit turns: [Turn]) -> Bool {
+  proved require turns.first() is some(:left)
+  claim turns.first() is some(:left)
+  claim if result { rank(turns) == rank(old turns) + 1 }
+  claim if not result { is_last(old turns) }
+
   for index in reverse 1..turns.size {
+    invariant every i in 0..index { turns[i] == (old turns)[i] }
+    invariant every i in index..turns.size { turns[i] is :left and (old turns)[i] is :right }
+
     if turns[index] is :left {
       turns[index] = :right
+      proof carry_adds_one(old turns, turns, index)
       return true
     }
 
     turns[index] = :left
   }
 
+  proof all_rights_come_last(old turns)
   false
 }
 
-fn offer_all(edit book: Book, recipes: [Recipe], min_width_mm: Int) {
+fn offer_all(edit book: Book, recipes: [Recipe], request: Request) {
+  proved require request.allows(book), every recipe in recipes { request.covers(recipe) }
+  claim request.allows(book)
+  claim every recipe in recipes { request.is_judged(book, recipe) }
+  claim every recipe: Recipe {
+    if request.is_judged(old book, recipe) { request.is_judged(book, recipe) }
+  }
+
   richer_than = book.richness_to_beat()
   figures = parallel.map(recipes, recipe => {
     walk = recipe.closed_walk() else panic("only recipes that close are batched")
-    Figure.of(walk, min_width_mm, richer_than)
+    Figure.of(walk, request.min_width_mm, richer_than)
   })
 
-  for found in take figures {
+  spec results = figures
+  prove every i in 0..recipes.size {
+    if results[i] is none { request.is_judged(book, recipes[i]) }
+  }
+
+  for index, found in take figures {
+    invariant request.allows(book)
+    invariant every other: Figure {
+      if (old book).accounts_for(other) { book.accounts_for(other) }
+    }
+
+    invariant every i in 0..index {
+      if results[i] is some(figure) { book.accounts_for(figure) }
+    }
+
     if found is some(figure) { book.offer(figure) }
+  }
+}
+
+pub spec fn Request.allows(self, book: Book) -> Bool {
+  book.max_pages == @max_pages and every figure in book.figures {
+    @covers(figure.walk.recipe) and figure.has_no_region_under(@min_width_mm * 1000)
+  }
+}
+
+spec fn Request.covers(self, recipe: Recipe) -> Bool {
+  recipe.angle == @angle
+    and recipe.turns.size <= @max_length
+    and recipe.turns.first() is some(:left)
+}
+
+pub spec fn Request.is_searched(self, book: Book, length: Int) -> Bool {
+  every recipe: Recipe {
+    if @covers(recipe) and recipe.turns.size <= length { @is_judged(book, recipe) }
+  }
+}
+
+// If the recipe closes, and has room to color, then the book accounts for its figure.
+spec fn Request.is_judged(self, book: Book, recipe: Recipe) -> Bool {
+  opaque
+
+  every figure: Figure {
+    if figure.walk.recipe == recipe
+        and figure.richness > 0
+        and figure.has_no_region_under(@min_width_mm * 1001) {
+      book.accounts_for(figure)
+    }
   }
 }
