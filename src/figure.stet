@@ -2,7 +2,7 @@
 import ./lattice { Lattice }
 import ./regions { Region, enclosed_by }
 import ./scale { Fit }
-import ./shape { Shape }
+import ./shape { Shape, equal_when_congruent, is_congruent, sums_of }
 import ./walk { Walk }
 
 pub type Figure {
@@ -19,6 +19,16 @@ pub type Figure {
   claim @regions == enclosed_by(@walk).remaining()
   claim @shape_count == count_shapes(@walk.lattice(), @regions)
   claim @richness == @regions.size * @shape_count
+
+// Two figures count as the same exactly when one's lines could be laid on the other's.
+pub proof fn same_when_congruent(a: Figure, b: Figure, lattice: Lattice) {
+  require a.walk.lattice() == lattice, b.walk.lattice() == lattice
+  require Shape(lattice, a.walk.edges()) returns _, Shape(lattice, b.walk.edges()) returns _
+  claim (a.shape == b.shape)
+    == is_congruent(lattice, sums_of(a.walk.edges()), sums_of(b.walk.edges()))
+
+  equal_when_congruent(lattice, a.walk.edges(), b.walk.edges())
+}
 
 pub spec fn Figure.has_no_region_under(self, microns: Int) -> Bool {
   every region in @regions { scale.is_as_wide_as(region, @walk.lattice(), @fit, microns) }

@@ -118,10 +118,25 @@ pub fn Walk.corners(self) -> List<Point> { @strokes.map(stroke => stroke.from) }
 
 // An edge that's walked twice is listed twice.
 pub fn Walk.edges(self) -> List<Edge> {
+  claim every edge: Edge {
+    result.has(edge) == @strokes.any(stroke => stroke.passes(@recipe.angle, edge, stroke.steps))
+  }
+
   var edges = List<Edge>()
-  for stroke in @strokes {
+  for index, stroke in @strokes {
+    invariant every edge: Edge {
+      edges.has(edge) == @strokes[..index].any(done => done.passes(@recipe.angle, edge, done.steps))
+    }
+
+    spec earlier = edges
     var at = stroke.from
-    for _ in 0..stroke.steps {
+    for step in 0..stroke.steps {
+      invariant Turtle { at, heading: stroke.heading }.pose(@recipe.angle)
+        == forward(stroke.line(@recipe.angle).from, step)
+      invariant every edge: Edge {
+        edges.has(edge) == (earlier.has(edge) or stroke.passes(@recipe.angle, edge, step))
+      }
+
       next = @lattice().moved(at, stroke.heading, 1)
       edges.push(Edge.between(at, next))
       at = next

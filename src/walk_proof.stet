@@ -66,6 +66,13 @@ spec fn Stroke.ends_at(self, angle: Angle, point: Point) -> Bool {
   end.x == point.x and end.y == point.y
 }
 
+// One of the stroke's first `steps` steps goes along the edge.
+spec fn Stroke.passes(self, angle: Angle, edge: Edge, steps: Int) -> Bool {
+  if steps <= 0 { return false }
+  (from, to) = (forward(@line(angle).from, steps - 1), forward(@line(angle).from, steps))
+  (edge.sum.x == from.x + to.x and edge.sum.y == from.y + to.y) or @passes(angle, edge, steps - 1)
+}
+
 // The strokes go from the origin to `end`, and each begins where the one before it ends.
 spec fn leads_to(angle: Angle, strokes: [Stroke], end: Point) -> Bool {
   last = strokes.last() else return end == origin
