@@ -11,6 +11,10 @@ pub fn page_name(angle: Angle, number: Int) -> Text {
 // Replaces the folder's book for this angle. A page left over from a longer book could repeat one
 // of the new figures, so those are removed.
 pub fn save_book(folder: Path, angle: Angle, book: Book) {
+  claim if succeeds {
+    io.save.calls.size == book.figures.size and io.save never failed and io.remove never failed
+  }
+
   _lock = io.lock("{folder}/")
   for index, figure in book.figures {
     io.save("{folder}/{page_name(angle, index + 1)}", page.render(figure, index + 1))

@@ -27,6 +27,9 @@ Options is cli.Cli {
 
 type Positive = Int where it >= 1
 
+// Only `run` saves a book, so its claims cover every page.
+claim never uses files except [run]
+
 fn main() -> u8 {
   options = cli.read<Options>("rosettes") catch e { return cli.report(e) }
   angle = Angle.all.first_where(known => known.degrees == options.angle)
@@ -44,6 +47,17 @@ fn main() -> u8 {
 }
 
 fn run(request: Request, out: Path) -> u8 {
+  // What's saved is the whole search's book, and an empty one never replaces earlier pages.
+  claim before save_book(_, angle, book) {
+    angle == request.angle
+      and not book.figures.is_empty()
+      and request.allows(book)
+      and request.is_searched(book, request.max_length)
+  }
+
+  claim never uses files except [io.make_folders, save_book]
+  claim if succeeds and result == 0 { save_book returned _ }
+
   io.make_folders(out)  // A bad folder should be reported before a long search.
   book = search.make_book(request, tally => {
     io.print_error("length {tally.length}: {tally.closed} of {tally.tried} close")
