@@ -1,6 +1,7 @@
 // These tests run the real main on a simulated machine.
 import server/scenarios { CommandResult, check_concurrent, read_file, run_command, write_file }
 import ./page
+import ./paper { Outline, between }
 import ./samples { figure_of }
 
 fn with_tool(scene: fn()) {
@@ -43,6 +44,27 @@ test "the defaults are 12 pages and 5 mm" with scenarios {
     listing = run_command("60 9").stdout
     expect listing.lines().size == 12
     expect [4, 5, 6].filter(mm => run_command("60 9 --min-width {mm}").stdout == listing) == [5]
+  })
+}
+
+test "each region on a saved page measures up, and the page counts them all" with scenarios {
+  set_time_limit(120s)
+  with_tool(() => {
+    (option, least_mm) = each(("", 5.0), ("--min-width 10", 10.0))
+    listing = run_command("{each(60, 90, 120)} 11 --pages 40 {option}").stdout.lines()
+    expect listing.size >= 12
+
+    for line in listing {
+      svg = read_file("book/{line.cut(' ').0}") else panic("a listed page is missing")
+      expect svg.contains(`width="210mm" height="279mm" viewBox="0 0 210 279"`)
+      outline = Outline.on_page(svg)
+      expect outline.spots.all(spot => 15.0 <= spot.x <= 195.0 and 30.0 <= spot.y <= 210.0)
+
+      // Corners are rounded to a micron.
+      regions = outline.regions()
+      expect regions.all(region => region.width() > least_mm - 0.002)
+      expect between(svg, `text-anchor="end">`, " region") == "{regions.size}"
+    }
   })
 }
 

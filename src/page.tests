@@ -1,20 +1,7 @@
 // These tests read the SVG as a pupil would, knowing nothing but what's on the page.
+import ./paper { between, number, points_of }
 import ./samples { ShortList, figure_of }
 import ./walk { Angle }
-
-fn between(text: Str, start: Str, end: Str) -> Text {
-  rest = text.cut_text(start).1 else panic("the page lacks a part")
-  rest.cut_text(end).0
-}
-
-fn number(text: Str) -> F64 { text.to_float() else panic("the page has a bad number") }
-
-fn points_of(svg: Str, tag: Str) -> List<(F64, F64)> {
-  between(svg, "<{tag} points=\"", "\"").words().map(pair => {
-    (x, some(y)) = pair.cut(',') else panic("the page has a bad point")
-    (number(x), number(y))
-  })
-}
 
 fn moves_of(svg: Str) -> List<(F64, Bool)> {
   var moves = List<(F64, Bool)>()
