@@ -61,8 +61,8 @@ fn Outline.junctions(self) -> List<Junction> {
 
   for index, from in visits {
     to = visits[(index + 1) % visits.size]
-    _ = junctions[from].neighbors.push_unique(to)
-    _ = junctions[to].neighbors.push_unique(from)
+    junctions[from].neighbors.push_unique(to)
+    junctions[to].neighbors.push_unique(from)
   }
 
   junctions
@@ -95,6 +95,28 @@ fn sharpest_turn(junctions: [Junction], from: Int, at: Int) -> Int {
     turn = back - spot.direction_to(junctions[next].spot)
     if turn < 0.0 { turn + tau } else { turn }
   }) else panic("an outline has no dead ends")
+}
+
+// How often each distance comes up between the middles of two lines, for steps of length 1. Moving
+// or mirroring a drawing doesn't change that, so it tells drawings apart.
+pub fn Outline.distances(self) -> Map<Int, Int> {
+  junctions = @junctions()
+  var doubled_middles = List<Spot>(), counts = Map<Int, Int>()
+  for index, junction in junctions {
+    for neighbor in junction.neighbors.filter(other => other < index) {
+      (a, b) = (junction.spot, junctions[neighbor].spot)
+      doubled_middles.push(Spot { x: a.x + b.x, y: a.y + b.y })
+    }
+  }
+
+  for index, a in doubled_middles {
+    for b in doubled_middles[..index] {
+      (x, y) = (a.x - b.x, a.y - b.y)
+      counts.increment(whole(x * x + y * y))
+    }
+  }
+
+  counts
 }
 
 pub fn between(text: Str, start: Str, end: Str) -> Text {

@@ -1,50 +1,80 @@
-import ./lattice { Edge, Lattice }
-import ./regions
-import ./scale
+import ./paper { Outline, Spot }
 import ./shape { Shape }
-
-// Every distance between two of a drawing's edges. It doesn't change when the drawing is moved, and
-// so tells drawings apart with no help from Shape.
-fn distances(lattice: Lattice, edges: [Edge]) -> Map<Int, Int> {
-  distinct_edges = Set.of(edges)
-  var counts = Map<Int, Int>()
-  for a in distinct_edges {
-    for b in distinct_edges {
-      (x, y) = (a.sum.x - b.sum.x, a.sum.y - b.sum.y)
-      counts.increment(x * x + y * y + (if lattice is :triangular { x * y } else { 0 }))
-    }
-  }
-
-  counts
-}
 
 fn all_lists(length: Int) -> List<List<Turn>> {
   if length == 0 { return [[]] }
   all_lists(length - 1).flat_map(turns => [turns + [Turn.left], turns + [Turn.right]])
 }
 
-// Ranks every list, with none of the search's shortcuts.
-fn plain_ranking(angle: Angle, max_length: Int, min_width_mm: Int) -> List<(Recipe, Int)> {
-  lattice = angle.lattice
-  var seen = List<Map<Int, Int>>(), ranking = List<(Recipe, Int)>()
-  for length in 1..=max_length {
-    for turns in all_lists(length) {
-      walk = Recipe { angle, turns }.closed_walk() else continue
-      found = regions.enclosed_by(walk).list()
-      fit = scale.best_fit(lattice, walk.corners())
-      if not found.all(region => scale.can_color(region, lattice, fit, min_width_mm)) { continue }
-
-      drawing = distances(lattice, walk.edges())
-      if seen.has(drawing) { continue }
-      seen.push(drawing)
-
-      var shapes = List<Map<Int, Int>>()
-      for region in found { _ = shapes.push_unique(distances(lattice, region.border)) }
-      ranking.push((walk.recipe, found.size * shapes.size))
+// The corners of a walk with steps of length 1, or none if six rounds don't bring it home.
+fn plain_corners(recipe: Recipe) -> List<Spot>? {
+  var at = Spot { x: 0.0, y: 0.0 }, degrees = 0, corners = List<Spot>()
+  for _ in 0..6 {
+    for index, turn in recipe.turns {
+      corners.push(at)
+      at.x += F64(index + 1) * F64(degrees).to_radians().cos()
+      at.y += F64(index + 1) * F64(degrees).to_radians().sin()
+      degrees += if turn is :left { recipe.angle.degrees } else { -recipe.angle.degrees }
     }
+
+    if at.distance_to(corners[0]) < 0.001 and degrees % 360 == 0 { return corners }
   }
 
-  ranking.sorted_by(entry => -entry.1)
+  none
+}
+
+fn extent(corners: [Spot], degrees: Int) -> F64 {
+  (east, north) = (F64(degrees).to_radians().cos(), F64(degrees).to_radians().sin())
+  along = corners.map(corner => corner.x * east + corner.y * north).sorted()
+  along[along.size - 1] - along[0]
+}
+
+// The longest step, in whole microns, at which the figure can be turned to fit in 180 mm.
+fn plain_step_mm(angle: Angle, corners: [Spot]) -> F64 {
+  var side = F64.infinity()
+  for degrees in [0, 60, 120].first_items(if angle.degrees == 90 { 1 } else { 3 }) {
+    side = min(side, max(extent(corners, degrees), extent(corners, degrees + 90)))
+  }
+
+  (180_000.0 / side + float_error).floor() / 1000.0
+}
+
+const float_error = 1e-7
+
+data Entry { recipe: Recipe, richness: Int, outline: Outline }
+
+fn plain_entry(recipe: Recipe, min_width_mm: Int) -> Entry? {
+  corners = try plain_corners(recipe)
+  outline = Outline.through(corners)
+  regions = outline.regions()
+  step_mm = plain_step_mm(recipe.angle, corners)
+  if regions.any(region => region.width() * step_mm + float_error < F64(min_width_mm)) {
+    return none
+  }
+
+  var shapes = List<Map<Int, Int>>()
+  for region in regions { shapes.push_unique(region.distances()) }
+  Entry { recipe, richness: regions.size * shapes.size, outline }
+}
+
+// Ranks every list, with none of the search's shortcuts and none of its geometry.
+fn plain_ranking(request: Request) -> List<(Recipe, Int)> {
+  var entries = List<Entry>()
+  for length in 1..=request.max_length {
+    recipes = all_lists(length).map(turns => Recipe { angle: request.angle, turns })
+    entries += recipes.filter_map(recipe => plain_entry(recipe, request.min_width_mm))
+  }
+
+  var seen = List<Map<Int, Int>>(), ranking = List<(Recipe, Int)>()
+  for entry in entries.sorted_by(entry => -entry.richness) {
+    if ranking.size == request.max_pages { break }
+    drawing = entry.outline.distances()
+    if seen.has(drawing) { continue }
+    seen.push(drawing)
+    ranking.push((entry.recipe, entry.richness))
+  }
+
+  ranking
 }
 
 fn ranking_of(request: Request) -> List<(Recipe, Int)> {
@@ -53,12 +83,44 @@ fn ranking_of(request: Request) -> List<(Recipe, Int)> {
 
 test "the book is the top of a plain ranking of every list" {
   set_time_limit(120s)
-  angle = each(Angle.all)
-  min_width_mm = each(5, 20)
-  expected = plain_ranking(angle, 7, min_width_mm)
+  request = Request {
+    angle: each(Angle.all),
+    max_length: 7,
+    max_pages: 1000,
+    min_width_mm: each(5, 20),
+  }
+
+  expected = plain_ranking(request)
   for max_pages in [1, 7, 1000] {
-    expect ranking_of(Request { angle, max_length: 7, max_pages, min_width_mm })
-      == expected.first_items(max_pages)
+    expect ranking_of(Request { ..request, max_pages }) == expected.first_items(max_pages)
+  }
+}
+
+test "the ranking still agrees when the richness to beat rises from batch to batch" {
+  set_time_limit(120s)
+  request = Request { angle: each(Angle.all), max_length: 13, max_pages: 40, min_width_mm: 5 }
+  expected = plain_ranking(request)
+  for max_pages in [1, 12, 40] {
+    expect ranking_of(Request { ..request, max_pages }) == expected.first_items(max_pages)
+  }
+}
+
+// The search skips lists that start with a right turn, and the book skips repeats. Its proof
+// doesn't show that those score no better, or that no closed walk scores 0.
+test "every way to walk a drawing gets the same score and size" {
+  set_time_limit(120s)
+  angle = each(Angle.all)
+  var first_seen = Map<Shape, (Int, Int, List<(Int, Int)>)>()
+  for length in 1..=9 {
+    for turns in all_lists(length) {
+      walk = Recipe { angle, turns }.closed_walk() else continue
+      figure = Figure.of(walk, 0) else panic("every closed walk encloses something")
+      expect turns[0] is :left or first_seen.has(figure.shape)
+
+      sizes = figure.regions.map(region => (region.cells, region.border.size)).sorted()
+      measures = (figure.richness, figure.fit.step_microns, sizes)
+      expect first_seen.get_or_insert(figure.shape, measures) == measures
+    }
   }
 }
 
