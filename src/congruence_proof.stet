@@ -131,8 +131,6 @@ proof fn layings_add_up(
   } by {
     motions_add_up(lattice, first, next, from, via, to)
   }
-
-  prove both.lays(lattice, a, c)
 }
 
 proof fn congruence_is_transitive(lattice: Lattice, a: [Point], b: [Point], c: [Point]) {

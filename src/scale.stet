@@ -104,10 +104,4 @@ proof fn root_three_is_close(room: Int, mm: Int) {
   claim if room >= 0 and 3 * room * room >= (1001 * mm) * (1001 * mm) {
     1_732_048 * room >= 1000 * mm * million
   }
-
-  squares_keep_order(1000 * mm * million, 1_732_048 * room)
-}
-
-proof fn squares_keep_order(a: Int, b: Int) {
-  claim if a >= 0 and b >= 0 { (a <= b) == (a * a <= b * b) }
 }

@@ -23,12 +23,7 @@ pub fn make_book(request: Request, after_each_length: fn(Tally)) -> Book {
   claim request.is_searched(result, request.max_length)
 
   var book = Book(request.max_pages)
-  for length in 1..=request.max_length {
-    invariant request.allows(book) and request.is_searched(book, length - 1)
-
-    after_each_length(try_length(edit book, request, length))
-  }
-
+  for length in 1..=request.max_length { after_each_length(try_length(edit book, request, length)) }
   book
 }
 
@@ -53,7 +48,6 @@ fn try_length(edit book: Book, request: Request, length: Int) -> Tally {
 
     if batch.size == batch_size { offer_all(edit book, replace(edit batch, []), request) }
 
-    prove request.has_tried(book, batch, length, rank(recipe.turns) + 1)
     if not advance(edit recipe.turns) { break }
   }
 
@@ -71,9 +65,6 @@ fn advance(edit turns: [Turn]) -> Bool {
   claim if not result { is_last(old turns) }
 
   for index in reverse 1..turns.size {
-    invariant every i in 0..index { turns[i] == (old turns)[i] }
-    invariant every i in index..turns.size { turns[i] is :left and (old turns)[i] is :right }
-
     if turns[index] is :left {
       turns[index] = :right
       proof carry_adds_one(old turns, turns, index)

@@ -32,22 +32,9 @@ proof fn ranks_differ(a: [Turn], b: [Turn]) {
   if a.size > 0 and b.size > 0 { ranks_differ(a[..a.size - 1], b[..b.size - 1]) }
 }
 
-proof fn more_rights_rank_higher(a: [Turn], b: [Turn]) {
-  require a.size == b.size, every i in 0..a.size { a[i] is :left or b[i] is :right }
-  claim rank(a) <= rank(b)
-
-  if a.size > 0 { more_rights_rank_higher(a[..a.size - 1], b[..b.size - 1]) }
-}
-
 proof fn all_rights_come_last(turns: [Turn]) {
   require every i in 1..turns.size { turns[i] is :right }
   claim is_last(turns)
-
-  prove every other: List<Turn> {
-    if other.size == turns.size and other.first() is some(:left) { rank(other) <= rank(turns) }
-  } by {
-    more_rights_rank_higher(other, turns)
-  }
 }
 
 proof fn carry_adds_one(before: [Turn], after: [Turn], index: Int) {
@@ -58,9 +45,5 @@ proof fn carry_adds_one(before: [Turn], after: [Turn], index: Int) {
   claim rank(after) == rank(before) + 1
 
   last = before.size - 1
-  if index < last {
-    carry_adds_one(before[..last], after[..last], index)
-  } else {
-    prove after[..last] == before[..last]
-  }
+  if index < last { carry_adds_one(before[..last], after[..last], index) }
 }

@@ -21,6 +21,8 @@ pub fn Shape.new(lattice: Lattice, edges: [Edge]) -> Shape {
   var positions = List<List<Point>>()
   for heading in 0..lattice.headings {
     invariant positions.size == 2 * heading
+
+    // Each heading adds its mirrored position, and then its upright one.
     invariant every i in 0..positions.size {
       is_position(lattice, drawing, i / 2, i % 2 == 0, positions[i])
     }
@@ -46,7 +48,6 @@ fn slid_to_origin(take sums: List<Point>) -> List<Point> {
   spec given = sums
   sums.sort()
   sums.dedup()
-  prove if given.is_empty() { is_slid_by(Spot { x: 0, y: 0 }, given, []) }
   first = sums.first() else return []
 
   // Sliding an edge by one step changes its sum by two. An odd shift would change its direction.

@@ -63,12 +63,6 @@ proof fn slide_makes_position(
   }
 
   claim is_position(lattice, drawing, notches, is_mirrored, sums)
-
-  prove every slide: Spot {
-    if is_slid_by(slide, moved, sums) {
-      Motion { notches, is_mirrored, slide }.lays(lattice, drawing, sums)
-    }
-  }
 }
 
 // Sliding keeps the sums in order, so only one slide brings the first of them to the origin.
@@ -83,14 +77,6 @@ proof fn one_slide_fits(
   require is_at_origin(a), motion.lays(lattice, drawing, a)
   require is_at_origin(b), Motion { ..motion, slide }.lays(lattice, drawing, b)
   claim a == b
-
-  if drawing.size > 0 {
-    prove a.size > 0 and b.size > 0
-    prove is_slid_by(Spot { x: slide.x - motion.slide.x, y: slide.y - motion.slide.y }, a, b)
-    prove every sum in a { not sum < a[0] }
-    prove every sum in b { not sum < b[0] }
-    prove slide == motion.slide
-  }
 
   same_members_sorted(a, b, (left, right) => left < right)
 }
@@ -112,7 +98,6 @@ proof fn no_position_is_missed(lattice: Lattice, drawing: [Point], positions: [L
     }
   } by {
     spec tried = positions[2 * motion.notches + (if motion.is_mirrored { 0 } else { 1 })]
-    prove is_position(lattice, drawing, motion.notches, motion.is_mirrored, tried)
     prove every slide: Spot {
       if Motion { ..motion, slide }.lays(lattice, drawing, tried) { sums == tried }
     } by {
@@ -133,10 +118,10 @@ proof fn first_positions_agree(
 
   // Congruent drawings have the same positions.
   congruence_is_symmetric(lattice, a, b)
-  congruence_is_transitive(lattice, a, b, of_b)
+  congruence_is_transitive(lattice, a, b, of_b)  // So of_a sorts no later than of_b.
   congruence_is_transitive(lattice, b, a, of_a)
 
   // Drawings that share a position are congruent by way of it.
   congruence_is_symmetric(lattice, b, of_b)
-  congruence_is_transitive(lattice, a, of_b, b)
+  congruence_is_transitive(lattice, a, of_b, b)  // This applies if of_a is of_b.
 }

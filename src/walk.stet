@@ -102,7 +102,6 @@ pub fn Recipe.closed_walk(self) -> Walk? {
       invariant turtle.pose(@angle) == after_list(@angle, @turns[..index], start)
       invariant strokes.map(stroke => stroke.line(@angle))
         == lines_of_rounds(self, round) + lines_of_list(@angle, @turns[..index], start)
-      invariant leads_to(@angle, strokes, turtle.at)
 
       strokes.push(Stroke { from: turtle.at, heading: turtle.heading, steps: index + 1 })
       turtle.advance(index + 1, turn, @angle)
