@@ -24,6 +24,7 @@
 - Every recipe starts with a left turn, and the progress lines count only those lists. The rest are
   their mirror images.
 - A figure is turned on its lattice to where it prints largest.
+- A step's printed length is rounded down to a whole micron, and regions are judged at that size.
 - Regions are measured to the middle of their lines, which are 0.6 mm thick.
 - Saving a book removes that angle's higher-numbered pages from the folder, and no other file.
 - If no figure can be colored, the earlier pages stay.

@@ -28,16 +28,38 @@ up to a minute on four cores. Progress goes to standard error. The exit code is 
 colored, 2 for a wrong command line, and 3 if the pages can't be saved.
 
 ## What's proved
-- A list is judged to close exactly when repeating it brings the turtle back to its starting point
-  and direction, and the number of repeats is the fewest that does.
-- The book keeps its figures richest first, within its number of pages, and never two that were
-  recognized as the same. It only turns away or drops a figure that's a repeat, or when it's full of
-  figures at least as rich.
+The proofs are about the figures that are handed over to be drawn, and stop short of the SVG. They
+cover runs that finish, and don't rule out a panic.
+
+- **Closing.** A list is judged to close exactly when repeating it brings the turtle back to its
+  starting point and direction, and the number of repeats is the fewest that does.
+- **The recipe.** A figure's lines are those that its recipe draws, in order. Each begins where the
+  one before it ends, and the last ends at the start.
+- **No repeats.** No figure in the book could be laid on another by turning, mirroring and sliding it
+  on their lattice. Only a figure that could is taken for a repeat.
+- **Room to color.** Each region that was found in a figure of the book is at least as wide as was
+  asked. Finding the regions, with their areas and borders, is only tested.
+- **The richest.** The book keeps its figures richest first, within its number of pages. The search
+  misses no list that starts with a left turn, closes, scores above 0, and has a thousandth of the
+  width to spare in each region. Either its drawing is in the book, or the book is full of figures at
+  least as rich as some way to walk that drawing.
+- **Size.** At its chosen scale, a figure is no more than 180 mm wide or tall. Converting its corners
+  from the lattice to the paper is only tested.
+- **Saving.** Only the book from a finished search is saved, and never an empty one. A run that makes
+  a book doesn't succeed if a page couldn't be saved or removed.
 
 ## What's only tested
-- Finding the regions, against a flood fill, and judging whether they're large enough.
-- Recognizing a figure that's turned, mirrored or started elsewhere.
-- Scoring, and that the search offers the book every figure that belongs in it, against a plain
-  ranking of every list.
-- That following a page's printed recipe draws its figure, and that the figure fits the page.
-- The command line, saving and replacing pages, and two runs at once.
+- Finding the regions, against a flood fill.
+- That a list which starts with a right turn draws nothing new, that every way to walk a drawing gets
+  the same score and size, and that no closed walk scores 0, for all lists up to length 9.
+- Scoring, ties and the whole search, against a plain ranking of all lists up to length 13 that does
+  its own geometry. Longer searches only get a check of their listing, at length 16.
+- That a region of exactly the least width is accepted.
+- The SVG: that following a page's printed recipe draws its figure, that the figure fits the page,
+  and that its regions are wide enough when they're measured on the saved page.
+- The command line, its defaults and exit codes, and the example above.
+- Replacing pages, two runs at once, and a full disk, a crash or a power cut while saving.
+
+## What's checked as it runs
+Arithmetic never wraps, and an index is never out of range. Where the compiler couldn't prove that,
+the program checks, and would panic.
