@@ -167,6 +167,17 @@ test "a shorter book replaces a longer one, and leaves other files alone" with s
   })
 }
 
+test "a page that was renamed to keep it outlasts the next book" with scenarios {
+  with_tool(() => {
+    expect run_command("90 5 --pages 1").exit_code == 0
+    favorite = read_file("book/rosette-90-01.svg") else panic("the page wasn't saved")
+    write_file("book/rosette-90-2026.svg", favorite)
+
+    expect run_command("90 3 --pages 1").exit_code == 0
+    expect read_file("book/rosette-90-2026.svg") == favorite
+  })
+}
+
 test "two runs at once don't mix their pages" with scenarios {
   with_tool(() => check_concurrent("90 3 --pages 3", "90 5 --pages 2"))
 }
