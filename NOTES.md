@@ -26,7 +26,9 @@
 - A figure is turned on its lattice to where it prints largest.
 - A step's printed length is rounded down to a whole micron, and regions are judged at that size.
 - Regions are measured to the middle of their lines, which are 0.6 mm thick.
-- Saving a book removes that angle's higher-numbered pages from the folder, and no other file.
+- Saving a book replaces whatever files have its pages' names. It also removes that angle's
+  higher-numbered pages, even edited ones, if their title and angle still match their name. A page
+  that was renamed stays, and so does everything else in the folder.
 - If no figure can be colored, the earlier pages stay.
 - Each page is saved whole. A run that's stopped or fails while it saves can leave pages from two
   books, until it's run again.

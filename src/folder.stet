@@ -1,4 +1,5 @@
 // Saves a book as one file for each page.
+import file_details
 import io
 import ./book { Book }
 import ./page
@@ -12,8 +13,13 @@ pub fn page_name(angle: Angle, number: Int) -> Text {
 // of the new figures, so those are removed.
 pub fn save_book(folder: Path, angle: Angle, book: Book) {
   claim if succeeds {
-    io.save.calls.size == book.figures.size and io.save never failed and io.remove never failed
+    io.save.calls.size == book.figures.size
+      and io.save never failed
+      and io.read never failed
+      and io.remove never failed
   }
+
+  claim before io.remove(path, _) { last is_saved_page(path, _, _) returned true }
 
   _lock = io.lock("{folder}/")
   for index, figure in book.figures {
@@ -21,10 +27,16 @@ pub fn save_book(folder: Path, angle: Angle, book: Book) {
   }
 
   for name in io.list_names(folder) {
-    if page_number(angle, name) is some(number) and number > book.figures.size {
-      io.remove("{folder}/{name}")
-    }
+    number = page_number(angle, name) else continue
+    path: Path = "{folder}/{name}"
+    if number > book.figures.size and is_saved_page(path, angle, number) { io.remove(path) }
   }
+}
+
+// A name isn't enough to go by, since a teacher may keep a favorite as rosette-90-2026.svg.
+fn is_saved_page(path: Path, angle: Angle, number: Int) -> Bool {
+  file_details.metadata(path, follow: false)?.kind is some(:file)
+    and page.is_page(io.read(path), angle, number)
 }
 
 // Returns none unless the name is exactly one that `page_name` gives.

@@ -3,7 +3,7 @@ import markup
 import ./figure { Figure }
 import ./lattice { Span }
 import ./scale { frame_mm, microns_per_mm, million }
-import ./walk { Recipe }
+import ./walk { Angle, Recipe }
 
 // A square on the page, given by its center.
 data Frame { x: F64, y: F64, side: F64 }
@@ -29,6 +29,11 @@ pub fn render(figure: Figure, number: Int) -> Text {
     """
 
   svg.xml() + "\n"
+}
+
+// Whether the text says that it's this page of a book for this angle, as `render` makes it say.
+pub fn is_page(svg: [u8], angle: Angle, number: Int) -> Bool {
+  svg.contains("<title>Rosette {number}</title>") and svg.contains("then turn {angle.degrees}°")
 }
 
 // A small copy of the figure, which shows where the walk starts and where its first round goes.
