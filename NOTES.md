@@ -5,11 +5,19 @@
   Only the turns are searched.
 - **Which angle is given?** The one that the turtle turns through, so 120 makes a triangle's corner.
 - **When has a walk closed?** When a round of the list ends where the first began, facing the same
-  way. A walk that does so in one round counts, though it has no rosette's symmetry.
+  way. A walk that does so in one round counts, though it has no rosette's symmetry. Those are rare
+  and rank low, so it takes a very long book to include one.
 - **What's richest?** The most regions times different region shapes. Regions have the same shape if
   one could be laid on the other, so a large and a small square are two shapes.
 - **What's too small to color?** A region under 5 mm wide, as README.md measures it, once the figure
   is enlarged to fill a square of 180 mm. The teacher can choose another width.
+- **Should a thin strip count as too small?** Today a long one passes at about half the width. With
+  `90 17 --min-width 10`, ten of the twelve pages have a region that a 10 mm dot doesn't fit in, and
+  with `60 13` and the default width, the worst region takes a dot of 3.5 mm. Requiring the dot to
+  fit would leave those figures out, and so change many books.
+- **What should an interrupted save leave?** Today it can leave pages from two books, and so the same
+  figure twice, until the command is run again. Removing the earlier book first would prevent that,
+  but an interrupted save would then leave a book with pages missing.
 
 ## Rules that must always hold
 1. A walk is called closed exactly when repeating its list brings the turtle home.
@@ -30,5 +38,4 @@
   higher-numbered pages, even edited ones, if their title and angle still match their name. A page
   that was renamed stays, and so does everything else in the folder.
 - If no figure can be colored, the earlier pages stay.
-- Each page is saved whole. A run that's stopped or fails while it saves can leave pages from two
-  books, until it's run again.
+- Each page is saved whole, even if the run is stopped or fails.

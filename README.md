@@ -18,14 +18,16 @@ regions times the number of different shapes among them. Print the pages at 100%
 |-|-|-|
 | `-o`, `--out FOLDER` | book | Where the pages go. They replace that folder's earlier pages for the same angle. |
 | `-n`, `--pages N` | 12 | The most figures to keep. |
-| `--min-width MM` | 5 | A figure is left out if any region prints narrower than this. Try 10 for crayons. |
+| `--min-width MM` | 5 | A figure is left out if any region's width is less than this. Try 10 for crayons. |
 
 A region's width is four times its area divided by its border. That's the side of a square, or the
-circle inside a triangle. A long strip counts as up to twice its thickness.
+circle inside a triangle. A long strip counts as up to twice its thickness, so one that's 6 mm thick
+can pass `--min-width 10`. Part of a region, such as a neck between two wide ends, can be thinner still.
 
 Lengths from 9 to 17 make good books in about a second. Each one more doubles the time, and 23 takes
 up to a minute on four cores. Progress goes to standard error. The exit code is 1 if no figure can be
-colored, 2 for a wrong command line, and 3 if the pages can't be saved.
+colored, 2 for a wrong command line, and 3 if the pages can't be saved. If a run fails or is stopped
+while it saves, run it again before you print, since the folder may hold pages from two books.
 
 ## What's proved
 The proofs are about the figures that are handed over to be drawn, and stop short of the SVG. They
@@ -38,7 +40,8 @@ cover runs that finish, and don't rule out a panic.
 - **No repeats.** No figure in the book could be laid on another by turning, mirroring and sliding it
   on their lattice. Only a figure that could is taken for a repeat.
 - **Room to color.** Each region that was found in a figure of the book is at least as wide as was
-  asked. Finding the regions, with their areas and borders, is only tested.
+  asked, by the measure above. That doesn't mean that a dot of that width fits in it. Finding the
+  regions, with their areas and borders, is only tested.
 - **The richest.** The book keeps its figures richest first, within its number of pages. The search
   misses no list that starts with a left turn, closes, scores above 0, and has a thousandth of the
   width to spare in each region. Either its drawing is in the book, or the book is full of figures at
@@ -46,7 +49,8 @@ cover runs that finish, and don't rule out a panic.
 - **Size.** At its chosen scale, a figure is no more than 180 mm wide or tall. Converting its corners
   from the lattice to the paper is only tested.
 - **Saving.** Only the book from a finished search is saved, and never an empty one. A run that makes
-  a book doesn't succeed if a page couldn't be saved or removed.
+  a book doesn't succeed if a page couldn't be saved or removed. Which page goes in which file, and
+  which files are taken for old pages, is only tested.
 
 ## What's only tested
 - Finding the regions, against a flood fill.
@@ -58,7 +62,8 @@ cover runs that finish, and don't rule out a panic.
 - The SVG: that following a page's printed recipe draws its figure, that the figure fits the page,
   and that its regions are wide enough when they're measured on the saved page.
 - The command line, its defaults and exit codes, and the example above.
-- Replacing pages, two runs at once, and a full disk, a crash or a power cut while saving.
+- Replacing pages, and leaving the folder's other files alone.
+- Two runs at once, and a full disk, a crash or a power cut while saving.
 
 ## What's checked as it runs
 Arithmetic never wraps, and an index is never out of range. Where the compiler couldn't prove that,
