@@ -25,7 +25,7 @@ circle inside a triangle. A long strip counts as up to twice its thickness, so o
 can pass `--min-width 10`. Part of a region, such as a neck between two wide ends, can be thinner still.
 
 Lengths from 9 to 17 make good books in about a second. Each one more doubles the time, and 23 takes
-up to a minute on four cores. Progress goes to standard error. The exit code is 1 if no figure can be
+up to two minutes on four cores. Progress goes to standard error. The exit code is 1 if no figure can be
 colored, 2 for a wrong command line, and 3 if the pages can't be saved. If a run fails or is stopped
 while it saves, run it again before you print, since the folder may hold pages from two books.
 
