@@ -41,6 +41,97 @@ pub fn Outline.width(self) -> F64 {
   4.0 * @signed_area() / @sides().sum(((a, b)) => a.distance_to(b))
 }
 
+// The same outline with a spot only where it turns.
+fn Outline.corners(self) -> Outline {
+  var spots = List<Spot>()
+  for index, (from, at) in @sides() {
+    to = @spots[(index + 2) % @spots.size]
+    if (from.direction_to(at) - at.direction_to(to)).cos() < 0.9 { spots.push(at) }
+  }
+
+  Outline { spots }
+}
+
+// Whether a round dot fits in this region. One that does can be slid until it touches in two
+// places, so this tries every center where it would.
+pub fn Outline.fits_dot(self, diameter: F64) -> Bool {
+  radius = diameter / 2.0
+  region = @corners()
+  sides = region.sides()
+  tracks = sides.map(((from, to)) => Track.beside(from, to, radius))
+  for index, track in tracks {
+    corner = region.spots[index]
+    centers = tracks[..index].filter_map(other => track.crossing(other))
+      + tracks.flat_map(other => other.spots_at(radius, corner))
+      + region.spots[..index].flat_map(
+        other => Track.halfway(corner, other).spots_at(radius, corner)
+      )
+    for center in centers {
+      is_clear = sides.all(((from, to)) => center.distance_to_side(from, to) > radius - touching)
+      if is_clear and region.surrounds(center) { return true }
+    }
+  }
+
+  false
+}
+
+const touching = 1e-10  // floats can't tell lengths this close apart
+
+// An endless straight line, which goes `east` and `north` in each unit of its length.
+data Track { through: Spot, east: F64, north: F64 }
+
+fn Track.beside(from: Spot, to: Spot, to_the_left: F64) -> Track {
+  (east, north) = (from.direction_to(to).cos(), from.direction_to(to).sin())
+  through = Spot { x: from.x - north * to_the_left, y: from.y + east * to_the_left }
+  Track { through, east, north }
+}
+
+fn Track.halfway(a: Spot, b: Spot) -> Track {
+  through = Spot { x: (a.x + b.x) / 2.0, y: (a.y + b.y) / 2.0 }
+  Track { through, east: -a.direction_to(b).sin(), north: a.direction_to(b).cos() }
+}
+
+fn Track.at(self, along: F64) -> Spot {
+  Spot { x: @through.x + @east * along, y: @through.y + @north * along }
+}
+
+fn Track.along(self, spot: Spot) -> F64 {
+  (spot.x - @through.x) * @east + (spot.y - @through.y) * @north
+}
+
+fn Track.aside(self, spot: Spot) -> F64 {
+  (spot.y - @through.y) * @east - (spot.x - @through.x) * @north
+}
+
+fn Track.crossing(self, other: Track) -> Spot? {
+  slope = @east * other.north - @north * other.east
+  if slope.abs() < 1e-12 { none } else { @at(other.aside(@through) / slope) }
+}
+
+fn Track.spots_at(self, distance: F64, from: Spot) -> List<Spot> {
+  aside = @aside(from)
+  if aside.abs() > distance + touching { return [] }
+  reach = max(distance * distance - aside * aside, 0.0).sqrt()
+  [@at(@along(from) - reach), @at(@along(from) + reach)]
+}
+
+fn Spot.distance_to_side(self, from: Spot, to: Spot) -> F64 {
+  (east, north) = (to.x - from.x, to.y - from.y)
+  along = ((@x - from.x) * east + (@y - from.y) * north) / (east * east + north * north)
+  share = along.clamp(0.0, 1.0)
+  @distance_to(Spot { x: from.x + east * share, y: from.y + north * share })
+}
+
+// Seen from inside, an outline goes all the way around.
+fn Outline.surrounds(self, spot: Spot) -> Bool {
+  turns = @sides().sum(((from, to)) => {
+    turn = (spot.direction_to(to) - spot.direction_to(from)) / tau
+    turn - turn.round()
+  })
+
+  turns > 0.5
+}
+
 // A place that an outline passes once or more, and the places that are a step along it from there.
 data Junction { spot: Spot, neighbors: List<Int> = [] }
 
@@ -141,4 +232,15 @@ pub fn Outline.on_page(svg: Str) -> Outline {
 test "a figure of eight is measured as its two squares" {
   eight = Outline.on_page(`<polygon points="0,0 3,0 3,9 9,9 9,3 0,3"/>`)
   expect eight.regions().map(region => region.width()).sorted() == [3.0, 6.0]
+}
+
+fn largest_dot_is(points: Str, diameter: F64) -> Bool {
+  [region] = Outline.on_page("<polygon points=\"{points}\"/>").regions() else return false
+  region.fits_dot(diameter) and not region.fits_dot(diameter + 1e-6)
+}
+
+test "a dot is as wide as a strip, and wider at a bend or a crossing" {
+  expect largest_dot_is("0,0 1,0 1,9 0,9", 1.0)
+  expect largest_dot_is("0,0 1,0 1,8 9,8 9,9 0,9", 4.0 - 2.0 * F64(2).sqrt())
+  expect largest_dot_is("1,0 2,0 2,1 3,1 3,2 2,2 2,3 1,3 1,2 0,2 0,1 1,1", F64(2).sqrt())
 }
