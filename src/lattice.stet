@@ -27,6 +27,10 @@ pub fn Edge.between(a: Point, b: Point) -> Edge {
   Edge { sum: Point { x: a.x + b.x, y: a.y + b.y } }
 }
 
+// A triangle whose other corners are `side` along each axis from `corner`. A negative side turns it
+// upside down.
+pub data Triangle { corner: Point, side: Int }
+
 // Turns left by this many of the lattice's directions, or right if that's negative.
 pub fn Lattice.turned(self, heading: Heading, notches: Int) -> Heading {
   match self {

@@ -2,11 +2,28 @@
 //
 // Lines along a lattice only cross at its points, so a walk is a plane graph. It's also all in one
 // piece, so each region has a single border, which is found by always taking the leftmost way on.
-import ./lattice { Edge, Heading, Lattice, Point, Span }
+import ./lattice { Edge, Heading, Lattice, Point, Span, Triangle }
 import ./walk { Walk }
 
 // `cells` is the area. An edge with the region on both sides is in `border` twice.
 pub data Region { cells: Int, border: List<Edge> }
+
+// The triangles that the region is made of, with sides of one step. A square cell is two of them.
+pub fn Region.triangles(self) -> List<Triangle> {
+  // An edge whose sum has an odd y crosses a row of triangles, and the sum's x is the number of the
+  // triangle on its right. Along a row, those edges lead into the region and out of it by turns.
+  crossings = @border.map(edge => (edge.sum.y, edge.sum.x)).filter(((y, _)) => y % 2 != 0).sorted()
+  var triangles = List<Triangle>()
+  for pair in crossings.chunks(2) {
+    [(y, first), (_, end)] = pair else panic("a border is a loop")
+    for x in first..end {
+      side = if x % 2 == 0 { 1 } else { -1 }
+      triangles.push(Triangle { corner: Point { x: x.ceil_div(2), y: (y - side) / 2 }, side })
+    }
+  }
+
+  triangles
+}
 
 // Gives the regions one at a time, so that a search can stop at the first that's too small.
 pub type Regions {
