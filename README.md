@@ -9,7 +9,7 @@ Build it with `stet release`, and give it an angle (60, 90 or 120) and the longe
     $ out/main 60 13 --pages 3
     rosette-60-01.svg  LLRRRRLRRRRRR x6  73 regions in 13 shapes, richness 949
     rosette-60-02.svg  LRLLLLLRRRRRL x6  73 regions in 12 shapes, richness 876
-    rosette-60-03.svg  LLRRRRRLRRRRL x6  61 regions in 9 shapes, richness 549
+    rosette-60-03.svg  LRLLLLLLLLLLL x6  67 regions in 8 shapes, richness 536
 
 Each line has a page, its turns, and how many times the list is walked. Richness is the number of
 regions times the number of different shapes among them. Print the pages at 100% on A4 or US Letter.
@@ -18,11 +18,14 @@ regions times the number of different shapes among them. Print the pages at 100%
 |-|-|-|
 | `-o`, `--out FOLDER` | book | Where the pages go. They replace that folder's earlier pages for the same angle. |
 | `-n`, `--pages N` | 12 | The most figures to keep. |
-| `--min-width MM` | 5 | A figure is left out if any region's width is less than this. Try 10 for crayons. |
+| `--min-width MM` | 5 | The least width. A figure is left out if any region is too thin for it. Try 10 for crayons. |
 
-A region's width is four times its area divided by its border. That's the side of a square, or the
-circle inside a triangle. A long strip counts as up to twice its thickness, so one that's 6 mm thick
-can pass `--min-width 10`. Part of a region, such as a neck between two wide ends, can be thinner still.
+Each region has to pass two tests, at its printed size and measured to the middle of its lines:
+
+1. Four times its area divided by its border is at least the least width. That keeps out regions that
+   are mostly thin arms.
+2. A round dot fits somewhere inside it, without crossing a line. The dot is 0.01 mm smaller across
+   than the least width. It needs only one place, so corners and necks may be thinner.
 
 Lengths from 9 to 17 make good books in about a second. Each one more doubles the time, and 23 takes
 up to two minutes on four cores. Progress goes to standard error. The exit code is 1 if no figure can be

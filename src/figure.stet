@@ -1,4 +1,5 @@
 // A closed walk that's fit to color, and how rich it is.
+import ./dot
 import ./lattice { Lattice }
 import ./regions { Region, enclosed_by }
 import ./scale { Fit }
@@ -65,6 +66,9 @@ pub fn Figure.of(walk: Walk, min_width_mm: Int, richer_than: Int = 0) -> Figure?
   shape_count = count_shapes(lattice, regions)
   richness = richness_of(regions.size, shape_count)
   if richness <= richer_than { return none }
+
+  // Trying the dot comes last, since few figures get this far.
+  if not regions.all(region => dot.fits_in(region, lattice, fit, min_width_mm)) { return none }
   Figure { walk, shape: Shape(lattice, walk.edges()), fit, regions, shape_count, richness }
 }
 

@@ -16,10 +16,17 @@ test "richness is regions times shapes" {
 }
 
 test "one small region is enough to leave a figure out" {
-  // A step prints 30 mm long, so the square is 60 mm wide and the rectangles count as 40.
+  // A step prints 30 mm long, so the square takes a dot of 60 mm and the rectangles one of 30.
   walk = walk_of(:quarter, "LLRL")
-  expect Figure.of(walk, 40) is not none
-  expect Figure.of(walk, 41) is none
+  expect Figure.of(walk, 30) is not none
+  expect Figure.of(walk, 31) is none
+}
+
+test "room for the dot isn't enough, if a region is mostly thin arms" {
+  // Its one region takes a dot of 103 mm, but four times its area over its border is 96.8 mm.
+  walk = walk_of(:quarter, "LRLLR")
+  expect Figure.of(walk, 96) is not none
+  expect Figure.of(walk, 97) is none
 }
 
 test "a figure is refused exactly when it's not rich enough" (angle: Angle, turns: ShortList) {

@@ -14,7 +14,7 @@ data Options {
   max_length: Positive,     // the longest list of steps to try; each one more doubles the time
   out: cli.File?,           // the folder for the SVG pages (default: book)
   pages: PageCount = 12,    // the most figures to keep
-  min_width: Positive = 5,  // the narrowest region that can be colored, in mm
+  min_width: Positive = 5,  // in mm; each region must fit a dot this wide, and not be mostly thin
 }
 
 Options is cli.Cli {

@@ -33,7 +33,72 @@ test "README.md's example prints what's shown there" with scenarios {
     expect ran.stdout.lines() == [
       "rosette-60-01.svg  LLRRRRLRRRRRR x6  73 regions in 13 shapes, richness 949",
       "rosette-60-02.svg  LRLLLLLRRRRRL x6  73 regions in 12 shapes, richness 876",
-      "rosette-60-03.svg  LLRRRRRLRRRRL x6  61 regions in 9 shapes, richness 549",
+      "rosette-60-03.svg  LRLLLLLLLLLLL x6  67 regions in 8 shapes, richness 536",
+    ]
+  })
+}
+
+fn listing_of(arguments: Str) -> List<Text> {
+  ran = run_command(arguments)
+  expect ran.exit_code == 0
+  ran.stdout.lines().map(line => copy line)
+}
+
+test "figures with thin strips give way to the next richest" with scenarios {
+  set_time_limit(120s)
+  with_tool(() => {
+    expect listing_of("120 13 --pages 4 --min-width 10") == [
+      "rosette-120-01.svg  LLLRLLLR x3  27 regions in 5 shapes, richness 135",
+      "rosette-120-02.svg  LRLLLRRRR x3  21 regions in 6 shapes, richness 126",
+      "rosette-120-03.svg  LRLRRRL x3  31 regions in 4 shapes, richness 124",
+      "rosette-120-04.svg  LRRLRRRR x3  19 regions in 6 shapes, richness 114",
+    ]
+
+    expect listing_of("90 13 --pages 4 --min-width 10") == [
+      "rosette-90-01.svg  LLRRRLLLLLLLL x4  77 regions in 8 shapes, richness 616",
+      "rosette-90-02.svg  LRLLLRRRRRRRL x4  69 regions in 7 shapes, richness 483",
+      "rosette-90-03.svg  LLLRLLLLLLLLR x4  49 regions in 8 shapes, richness 392",
+      "rosette-90-04.svg  LRRLRRRRRRRRR x4  49 regions in 7 shapes, richness 343",
+    ]
+  })
+}
+
+test "a figure stays for as long as the dot fits in it" with scenarios {
+  with_tool(() => {
+    expect listing_of("90 2 --min-width 91")
+      == ["rosette-90-01.svg  L x4  1 region in 1 shape, richness 1"]
+
+    expect listing_of("90 2 --min-width 90") == [
+      "rosette-90-01.svg  L x4  1 region in 1 shape, richness 1",
+      "rosette-90-02.svg  LL x2  1 region in 1 shape, richness 1",
+    ]
+
+    expect listing_of("90 4 --min-width 93") == [
+      "rosette-90-01.svg  L x4  1 region in 1 shape, richness 1",
+      "rosette-90-02.svg  LLR x4  1 region in 1 shape, richness 1",
+      "rosette-90-03.svg  LRR x4  1 region in 1 shape, richness 1",
+      "rosette-90-04.svg  LRRR x2  1 region in 1 shape, richness 1",
+    ]
+
+    expect listing_of("90 4 --min-width 94") == [
+      "rosette-90-01.svg  L x4  1 region in 1 shape, richness 1",
+      "rosette-90-02.svg  LLR x4  1 region in 1 shape, richness 1",
+      "rosette-90-03.svg  LRR x4  1 region in 1 shape, richness 1",
+    ]
+
+    expect listing_of("90 5 --min-width 65") == [
+      "rosette-90-01.svg  L x4  1 region in 1 shape, richness 1",
+      "rosette-90-02.svg  LL x2  1 region in 1 shape, richness 1",
+      "rosette-90-03.svg  LLR x4  1 region in 1 shape, richness 1",
+      "rosette-90-04.svg  LRR x4  1 region in 1 shape, richness 1",
+      "rosette-90-05.svg  LLLR x2  1 region in 1 shape, richness 1",
+      "rosette-90-06.svg  LRRR x2  1 region in 1 shape, richness 1",
+      "rosette-90-07.svg  LLRLR x4  1 region in 1 shape, richness 1",
+      "rosette-90-08.svg  LLRRR x4  1 region in 1 shape, richness 1",
+      "rosette-90-09.svg  LRLLR x4  1 region in 1 shape, richness 1",
+      "rosette-90-10.svg  LRLRR x4  1 region in 1 shape, richness 1",
+      "rosette-90-11.svg  LRRLL x4  1 region in 1 shape, richness 1",
+      "rosette-90-12.svg  LRRLR x4  1 region in 1 shape, richness 1",
     ]
   })
 }
@@ -47,7 +112,7 @@ test "the defaults are 12 pages and 5 mm" with scenarios {
   })
 }
 
-test "each region on a saved page measures up, and the page counts them all" with scenarios {
+test "each region on a saved page measures up, takes the dot and is counted" with scenarios {
   set_time_limit(120s)
   with_tool(() => {
     (option, least_mm) = each(("", 5.0), ("--min-width 10", 10.0))
@@ -63,6 +128,7 @@ test "each region on a saved page measures up, and the page counts them all" wit
       // Corners are rounded to a micron.
       regions = outline.regions()
       expect regions.all(region => region.width() > least_mm - 0.002)
+      expect regions.all(region => region.fits_dot(least_mm - 0.01 - 0.002))
       expect between(svg, `text-anchor="end">`, " region") == "{regions.size}"
     }
   })

@@ -41,7 +41,7 @@ fn plain_step_mm(angle: Angle, corners: [Spot]) -> F64 {
 
 const float_error = 1e-7
 
-data Entry { recipe: Recipe, richness: Int, outline: Outline }
+data Entry { recipe: Recipe, richness: Int, outline: Outline, step_mm: F64 }
 
 fn plain_entry(recipe: Recipe, min_width_mm: Int) -> Entry? {
   corners = try plain_corners(recipe)
@@ -54,7 +54,11 @@ fn plain_entry(recipe: Recipe, min_width_mm: Int) -> Entry? {
 
   var shapes = List<Map<Int, Int>>()
   for region in regions { shapes.push_unique(region.distances()) }
-  Entry { recipe, richness: regions.size * shapes.size, outline }
+  Entry { recipe, richness: regions.size * shapes.size, outline, step_mm }
+}
+
+fn Entry.takes_dot(self, min_width_mm: Int) -> Bool {
+  @outline.regions().all(region => region.fits_dot((F64(min_width_mm) - 0.01) / @step_mm))
 }
 
 // Ranks every list, with none of the search's shortcuts and none of its geometry.
@@ -68,6 +72,7 @@ fn plain_ranking(request: Request) -> List<(Recipe, Int)> {
   var seen = List<Map<Int, Int>>(), ranking = List<(Recipe, Int)>()
   for entry in entries.sorted_by(entry => -entry.richness) {
     if ranking.size == request.max_pages { break }
+    if not entry.takes_dot(request.min_width_mm) { continue }
     drawing = entry.outline.distances()
     if seen.has(drawing) { continue }
     seen.push(drawing)
