@@ -2,6 +2,8 @@
 //
 // It looks for a center in each of the region's triangles, and quarters a triangle until a corner
 // will do or one line rules all of it out. So no grid limits where the center may be.
+part dot_proof
+
 import ./lattice { Edge, Lattice, Point, Triangle }
 import ./regions { Region }
 import ./scale { Fit, microns_per_mm }
@@ -15,6 +17,12 @@ const slack = 1 << 20
 
 // The dot is 0.01 mm under the least width, so that rounding doesn't lose a figure.
 pub fn fits_in(region: Region, lattice: Lattice, fit: Fit, min_width_mm: Int) -> Bool {
+  claim if result {
+    nearly_has_room(region, lattice, fit, min_width_mm * 1000 - 10)
+  }
+
+  claim if has_room(region, lattice, fit, min_width_mm * 1000 - 10) { result }
+
   step = fit.step_microns * ticks_per_micron
   width = (min_width_mm * microns_per_mm - 10) * ticks_per_micron
   border = Border { lattice, edges: region.border, step }
@@ -27,16 +35,39 @@ fn enlarged(triangle: Triangle, step: Int) -> Triangle {
 }
 
 // A region's lines, and the printed length of each.
-data Border { lattice: Lattice, edges: [Edge], step: Int }
+data Border { lattice: Lattice, edges: [Edge], step: Int } where step > 0
 
 fn Border.has_center_in(self, triangle: Triangle, width: Int) -> Bool {
+  claim if result {
+    any center: Spot {
+      center.lies_in(triangle) and center.is_clear(@lattice, @edges, @step, width - slack)
+    }
+  }
+
+  claim if not result {
+    every center: Spot {
+      if center.lies_in(triangle) { not center.is_clear(@lattice, @edges, @step, width) }
+    }
+  }
+
   if @edges.any(edge => @rules_out(edge, triangle, width)) { return false }
-  if not @edges.any(edge => @cuts(edge, triangle.corner, width - slack)) { return true }
+  if not @edges.any(edge => @cuts(edge, triangle.corner, width - slack)) {
+    prove spot(triangle.corner).lies_in(triangle)
+    prove spot(triangle.corner).is_clear(@lattice, @edges, @step, width - slack)
+    return true
+  }
+
   quarters(triangle).any(quarter => @has_center_in(quarter, width))
 }
 
 // The centers that are too near an edge make a convex patch, so it's enough to try the corners.
 fn Border.rules_out(self, edge: Edge, triangle: Triangle, width: Int) -> Bool {
+  claim every center: Spot {
+    if result and center.lies_in(triangle) { center.is_cut(@lattice, edge, @step, width) }
+  } by {
+    cut_within(center, triangle, @lattice, edge, @step, width)
+  }
+
   Triangle { corner, side } = triangle
   @cuts(edge, corner, width)
     and @cuts(edge, Point { x: corner.x + side, y: corner.y }, width)
@@ -45,6 +76,10 @@ fn Border.rules_out(self, edge: Edge, triangle: Triangle, width: Int) -> Bool {
 
 // Whether the edge goes through a dot with this center. One that only touches it doesn't.
 fn Border.cuts(self, edge: Edge, center: Point, width: Int) -> Bool {
+  claim result == spot(center).is_cut(@lattice, edge, @step, width) by {
+    cut_when_near(spot(center), @lattice, edge, @step, width)
+  }
+
   // Twice the way from the edge's middle to the center.
   x = 2 * i128(center.x) - i128(edge.sum.x) * @step
   y = 2 * i128(center.y) - i128(edge.sum.y) * @step
@@ -59,6 +94,15 @@ fn Border.cuts(self, edge: Edge, center: Point, width: Int) -> Bool {
   }
 
   past_end = max(along.abs() - 2 * i128(@step), 0)
+  prove (x, y) == spot(center).from_middle(edge, @step)
+  prove along == spot(center).ahead(@lattice, edge, @step)
+  prove past_end == spot(center).past(@lattice, edge, @step)
+  prove across_squared == hypotenuse_squared(@lattice, 0, spot(center).aside(@lattice, edge, @step))
+  prove past_end * past_end + across_squared == hypotenuse_squared(
+    @lattice,
+    spot(center).past(@lattice, edge, @step),
+    spot(center).aside(@lattice, edge, @step),
+  )
   width > 0 and past_end * past_end + across_squared < 4 * i128(width) * width
 }
 
@@ -66,6 +110,9 @@ fn quarters(triangle: Triangle) -> [Triangle; 4] {
   // A step can be halved 40 times. By then a triangle is far smaller than the slack, so an edge
   // that cuts the smaller dot at one corner rules it out.
   require triangle.side % 2 == 0
+  claim every center: Spot {
+    center.lies_in(triangle) == any quarter in result { center.lies_in(quarter) }
+  }
 
   Point { x, y } = triangle.corner
   side = triangle.side / 2

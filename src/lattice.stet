@@ -29,7 +29,7 @@ pub fn Edge.between(a: Point, b: Point) -> Edge {
 
 // A triangle whose other corners are `side` along each axis from `corner`. A negative side turns it
 // upside down.
-pub data Triangle { corner: Point, side: Int }
+pub data Triangle { corner: Point, side: Int } where side != 0
 
 // Turns left by this many of the lattice's directions, or right if that's negative.
 pub fn Lattice.turned(self, heading: Heading, notches: Int) -> Heading {
