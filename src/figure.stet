@@ -35,18 +35,30 @@ pub spec fn Figure.has_no_region_under(self, microns: Int) -> Bool {
   every region in @regions { scale.is_as_wide_as(region, @walk.lattice(), @fit, microns) }
 }
 
+pub spec fn Figure.takes_dot(self, microns: Int) -> Bool {
+  every region in @regions { dot.has_room(region, @walk.lattice(), @fit, microns) }
+}
+
+// To within a billionth of a millimeter.
+pub spec fn Figure.nearly_takes_dot(self, microns: Int) -> Bool {
+  every region in @regions { dot.nearly_has_room(region, @walk.lattice(), @fit, microns) }
+}
+
 // Returns none if any region would print too small to color, or if the figure isn't rich enough.
 pub fn Figure.of(walk: Walk, min_width_mm: Int, richer_than: Int = 0) -> Figure? {
   claim if result is some(figure) { figure.walk == walk and figure.richness > richer_than }
   claim if result is some(figure) and min_width_mm >= 1 {
     figure.has_no_region_under(min_width_mm * 1000)
+      and figure.nearly_takes_dot(min_width_mm * 1000 - 10)
   }
 
-  // The shortcuts never refuse a figure that's rich enough, and has a thousandth of its width to
-  // spare.
+  // The shortcuts never refuse a figure that's rich enough, takes the dot, and has a thousandth of
+  // its width to spare.
   claim if result is none and min_width_mm >= 0 {
     every figure: Figure {
-      if figure.walk == walk and figure.has_no_region_under(min_width_mm * 1001) {
+      if figure.walk == walk
+          and figure.has_no_region_under(min_width_mm * 1001)
+          and figure.takes_dot(min_width_mm * 1000 - 10) {
         figure.richness <= richer_than
       }
     }

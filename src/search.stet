@@ -113,7 +113,9 @@ fn offer_all(edit book: Book, recipes: [Recipe], request: Request) {
 
 pub spec fn Request.allows(self, book: Book) -> Bool {
   book.max_pages == @max_pages and every figure in book.figures {
-    @covers(figure.walk.recipe) and figure.has_no_region_under(@min_width_mm * 1000)
+    @covers(figure.walk.recipe)
+      and figure.has_no_region_under(@min_width_mm * 1000)
+      and figure.nearly_takes_dot(@min_width_mm * 1000 - 10)
   }
 }
 
@@ -136,7 +138,8 @@ spec fn Request.is_judged(self, book: Book, recipe: Recipe) -> Bool {
   every figure: Figure {
     if figure.walk.recipe == recipe
         and figure.richness > 0
-        and figure.has_no_region_under(@min_width_mm * 1001) {
+        and figure.has_no_region_under(@min_width_mm * 1001)
+        and figure.takes_dot(@min_width_mm * 1000 - 10) {
       book.accounts_for(figure)
     }
   }
