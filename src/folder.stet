@@ -21,6 +21,11 @@ pub fn save_book(folder: Path, angle: Angle, book: Book) {
 
   claim before io.remove(path, _) { last is_saved_page(path, _, _) returned true }
 
+  // Nothing of the earlier book is removed until all of the new one is saved.
+  claim before io.remove(_, _) {
+    io.save.calls.size == book.figures.size and io.save never failed
+  }
+
   _lock = io.lock("{folder}/")
   for index, figure in book.figures {
     io.save("{folder}/{page_name(angle, index + 1)}", page.render(figure, index + 1))

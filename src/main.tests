@@ -215,6 +215,9 @@ test "whatever stops a run, each page is whole, and another run mends the book" 
       expect saved == wanted[index] or (ran.exit_code != 0 and saved == earlier[index])
     }
 
+    // The earlier book's last page only goes once the new book is all there.
+    expect saved_pages()[2] is not none or saved_pages() == wanted
+
     expect run_command("90 5 --pages 2").exit_code == 0
     expect saved_pages() == wanted
   })
