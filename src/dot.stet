@@ -53,7 +53,6 @@ fn Border.has_center_in(self, triangle: Triangle, width: Int) -> Bool {
   if @edges.any(edge => @rules_out(edge, triangle, width)) { return false }
   if not @edges.any(edge => @cuts(edge, triangle.corner, width - slack)) {
     prove spot(triangle.corner).lies_in(triangle)
-    prove spot(triangle.corner).is_clear(@lattice, @edges, @step, width - slack)
     return true
   }
 
@@ -95,14 +94,7 @@ fn Border.cuts(self, edge: Edge, center: Point, width: Int) -> Bool {
 
   past_end = max(along.abs() - 2 * i128(@step), 0)
   prove (x, y) == spot(center).from_middle(edge, @step)
-  prove along == spot(center).ahead(@lattice, edge, @step)
-  prove past_end == spot(center).past(@lattice, edge, @step)
   prove across_squared == hypotenuse_squared(@lattice, 0, spot(center).aside(@lattice, edge, @step))
-  prove past_end * past_end + across_squared == hypotenuse_squared(
-    @lattice,
-    spot(center).past(@lattice, edge, @step),
-    spot(center).aside(@lattice, edge, @step),
-  )
   width > 0 and past_end * past_end + across_squared < 4 * i128(width) * width
 }
 

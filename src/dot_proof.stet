@@ -66,6 +66,7 @@ spec data Shift { along: Int }
 
 spec fn square(n: Int) -> Int { n * n }
 
+// Twice the way from the edge's middle.
 spec fn Spot.from_middle(self, edge: Edge, step: Int) -> (Int, Int) {
   (2 * @x - edge.sum.x * step * @parts, 2 * @y - edge.sum.y * step * @parts)
 }
@@ -82,6 +83,7 @@ spec fn length_squared(lattice: Lattice, x: Int, y: Int) -> Int {
   if lattice is :square { x * x + y * y } else { x * x + x * y + y * y }
 }
 
+// To the point that's `shift` along the edge, from the one that `from_middle` gave as x and y.
 spec fn distance_squared(lattice: Lattice, edge: Edge, x: Int, y: Int, shift: Int) -> Int {
   (east, north) = direction(lattice, edge)
   length_squared(lattice, 2 * x - shift * east, 2 * y - shift * north)
@@ -98,6 +100,7 @@ spec fn across(lattice: Lattice, edge: Edge, x: Int, y: Int) -> Int {
   y * east - x * north
 }
 
+// A unit across is 2 long on the square lattice, and the square root of 3 on the triangular one.
 spec fn hypotenuse_squared(lattice: Lattice, along: Int, across: Int) -> Int {
   along * along + (if lattice is :square { 4 } else { 3 }) * across * across
 }
@@ -118,6 +121,7 @@ spec fn Spot.aside(self, lattice: Lattice, edge: Edge, step: Int) -> Int {
   across(lattice, edge, x, y)
 }
 
+// The code's way to tell, which `cut_when_near` shows to be the same as `is_cut`.
 spec fn Spot.is_near(self, lattice: Lattice, edge: Edge, step: Int, width: Int) -> Bool {
   width > 0
     and hypotenuse_squared(lattice, @past(lattice, edge, step), @aside(lattice, edge, step))
@@ -148,7 +152,6 @@ proof fn cut_when_near(center: Spot, lattice: Lattice, edge: Edge, step: Int, wi
       least <= distance_squared(lattice, edge, x, y, shift.along)
     }
   } by {
-    pythagoras(lattice, edge, x, y, shift.along)
     end_is_nearest(lattice, ahead, aside, reach, shift.along)
   }
 
@@ -163,10 +166,6 @@ proof fn average_square(u: Int, v: Int, w: Int, a: Int, b: Int, c: Int) {
   require u >= 0, v >= 0, w >= 0
   claim square(u * a + v * b + w * c)
     <= (u + v + w) * (u * square(a) + v * square(b) + w * square(c))
-
-  mul_nonnegative(u * v, square(a - b))
-  mul_nonnegative(u * w, square(a - c))
-  mul_nonnegative(v * w, square(b - c))
 }
 
 // The weighted average of three offsets is shorter than a limit, if each of them is.
@@ -192,7 +191,6 @@ proof fn average_is_short(
   c = hypotenuse_squared(lattice, pasts.2, asides.2)
   prove hypotenuse_squared(lattice, weighed(weights, pasts), weighed(weights, asides))
     <= (u + v + w) * (u * a + v * b + w * c)
-  prove u * a + v * b + w * c < (u + v + w) * limit
   mul_monotonic(u * a + v * b + w * c + 1, (u + v + w) * limit, u + v + w)
 }
 
@@ -212,6 +210,8 @@ proof fn average_is_not_further_past(
   )
 }
 
+// An edge that cuts the dot at all three corners cuts it anywhere between them. The center is a
+// weighted average of the corners, so it's no further from the edge than the furthest of them.
 proof fn cut_within(
   center: Spot,
   triangle: Triangle,
@@ -241,7 +241,6 @@ proof fn cut_within(
   asides =
     (a.aside(lattice, edge, step), b.aside(lattice, edge, step), c.aside(lattice, edge, step))
   pasts = (a.past(lattice, edge, step), b.past(lattice, edge, step), c.past(lattice, edge, step))
-  prove weights.0 >= 0 and v >= 0 and w >= 0 and size > 0 and size * center.parts > 0
   prove weighed(weights, alongs) == size * center.ahead(lattice, edge, step)
   prove weighed(weights, asides) == size * center.aside(lattice, edge, step)
   average_is_not_further_past(weights, alongs, 2 * step)
