@@ -33,6 +33,8 @@
 - Regions are measured to the middle of their lines, which are 0.6 mm thick.
 - The dot's center may be anywhere, on no grid. The dot may touch lines but not cross them, even one
   that juts into the region. It needs only one place in each region.
+- A dot that fits exactly is accepted. One that's too wide by under a billionth of a millimeter may
+  be too.
 - Saving a book replaces whatever files have its pages' names. It also removes that angle's
   higher-numbered pages, even edited ones, if their title and angle still match their name. A page
   that was renamed stays, and so does everything else in the folder.

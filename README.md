@@ -42,28 +42,33 @@ cover runs that finish, and don't rule out a panic.
   one before it ends, and the last ends at the start.
 - **No repeats.** No figure in the book could be laid on another by turning, mirroring and sliding it
   on their lattice. Only a figure that could is taken for a repeat.
-- **Room to color.** Each region that was found in a figure of the book is at least as wide as was
-  asked, by the measure above. That doesn't mean that a dot of that width fits in it. Finding the
-  regions, with their areas and borders, is only tested.
+- **Room to color.** Each region that was found in a figure of the book passes the first test, and
+  has a place where the dot crosses none of its lines, to within a billionth of a millimeter. Finding
+  the regions, with their areas, their borders and what lies inside them, is only tested.
 - **The richest.** The book keeps its figures richest first, within its number of pages. The search
-  misses no list that starts with a left turn, closes, scores above 0, and has a thousandth of the
-  width to spare in each region. Either its drawing is in the book, or the book is full of figures at
-  least as rich as some way to walk that drawing.
+  misses no list that starts with a left turn, closes, scores above 0, and in each region passes the
+  first test with a thousandth to spare and has room for the dot. The dot needs nothing to spare, and
+  its center may be at any fraction of a step. Either the list's drawing is in the book, or the book
+  is full of figures at least as rich as some way to walk that drawing.
 - **Size.** At its chosen scale, a figure is no more than 180 mm wide or tall. Converting its corners
   from the lattice to the paper is only tested.
 - **Saving.** Only the book from a finished search is saved, and never an empty one. A run that makes
-  a book doesn't succeed if a page couldn't be saved or removed. Which page goes in which file, and
-  which files are taken for old pages, is only tested.
+  a book doesn't succeed if a page couldn't be saved or removed. No old page is removed until all
+  the new ones are saved. Which page goes in which file, and which files are taken for old pages, is
+  only tested.
 
 ## What's only tested
-- Finding the regions, against a flood fill.
+- Finding the regions and what lies inside them, against a flood fill.
+- That the search for the dot's place ends, without a panic. Its answers are also compared with a
+  ruler-and-compass construction.
 - That a list which starts with a right turn draws nothing new, that every way to walk a drawing gets
   the same score and size, and that no closed walk scores 0, for all lists up to length 9.
 - Scoring, ties and the whole search, against a plain ranking of all lists up to length 13 that does
   its own geometry. Longer searches only get a check of their listing, at length 16.
-- That a region of exactly the least width is accepted.
+- That the first test accepts a region of exactly the least width.
 - The SVG: that following a page's printed recipe draws its figure, that the figure fits the page,
-  and that its regions are wide enough when they're measured on the saved page.
+  and that its regions pass both tests when they're measured on the saved page, for all three angles.
+  The page rounds its corners to a micron, so that check allows 0.002 mm.
 - The command line, its defaults and exit codes, and the example above.
 - Replacing pages, and leaving the folder's other files alone.
 - Two runs at once, and a full disk, a crash or a power cut while saving.
