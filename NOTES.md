@@ -11,6 +11,9 @@
   one could be laid on the other, so a large and a small square are two shapes.
 - **How large does a figure print?** It's enlarged to fill a square of 180 mm, and its regions are
   judged at that size. The least width is 5 mm, unless the teacher chooses another.
+- **What's a character in a plan's text?** One that a person sees, so a letter with its accents, or a
+  flag, is one. They're counted after extra spaces are dropped, which happens inside a text too.
+- **Is a chapter empty if its only line is wrong?** No. That line is reported, as a mistyped figure.
 
 ## Rules that must always hold
 1. A walk is called closed exactly when repeating its list brings the turtle home.
@@ -18,16 +21,19 @@
 3. No figure is in the book twice, however it's turned, mirrored or started.
 4. Every region on every page passes two tests. Four times its area divided by its border is at least
    the least width, and a round dot that's 0.01 mm less than that width across fits somewhere in it.
-5. The richest figure comes first, and none that passes both tests is left out in favor of a poorer one.
-6. Every figure fits on its page.
+5. In each search the richest figure comes first, and none that passes both tests is left out in favor
+   of a poorer one, unless a plan's `draw`, or a `best` above, has claimed it.
+6. Every figure fits on its page, and a plan's texts stay on the page and clear of the figure.
 7. The earlier book is never removed before the new one is saved, and each page is saved whole. An
    interrupted save may leave pages from two books, and so a figure twice, until the command is run
    again. README.md has to say to do that before printing.
+8. Every page number in a plan's contents and listing is the sheet where that figure prints.
+9. book.html is replaced whole or not at all, and a plan touches nothing else in its folder.
 
 ## Other rules
 - Among figures that are the same or equally rich, the shorter list wins, and then left before right.
-- Every recipe starts with a left turn, and the progress lines count only those lists. The rest are
-  their mirror images.
+- Every recipe that a search finds starts with a left turn, and the progress lines count only those
+  lists. The rest are their mirror images.
 - A figure is turned on its lattice to where it prints largest.
 - A step's printed length is rounded down to a whole micron, and regions are judged at that size.
 - Regions are measured to the middle of their lines, which are 0.6 mm thick.
@@ -35,7 +41,17 @@
   that juts into the region. It needs only one place in each region.
 - A dot that fits exactly is accepted. One that's too wide by under a billionth of a millimeter may
   be too.
-- Saving a book replaces whatever files have its pages' names. It also removes that angle's
+- Saving loose pages replaces whatever files have their names. It also removes that angle's
   higher-numbered pages, even edited ones, if their title and angle still match their name. A page
   that was renamed stays, and so does everything else in the folder.
 - If no figure can be colored, the earlier pages stay.
+- A plan is UTF-8, with or without a byte order mark, though its comments needn't be. A tab counts as
+  a space, and a comment may be indented. A # later in a line is ordinary text.
+- A plan's keywords are in lower case. Its numbers are plain digits, and fit in 64 bits as the
+  command line's do.
+- A `best` prints the same progress lines as a search for loose pages. Warnings come once the book is
+  saved, so a failed run names only its fault.
+- A plan's folder isn't made or tried until the book is ready. A book.html that's a link isn't saved
+  through, and the run exits with 3.
+- The chapter and the page number are at the top of a page. A text that's too wide for its place is
+  set in smaller type, and a control character in one prints as U+FFFD.
