@@ -21,6 +21,11 @@ pub type Figure {
   claim @shape_count == count_shapes(@walk.lattice(), @regions)
   claim @richness == @regions.size * @shape_count
 
+// What two figures share if they're the same. A Shape only means something on its own lattice.
+pub data Drawing { lattice: Lattice, shape: Shape }
+
+pub fn Figure.drawing(self) -> Drawing { Drawing { lattice: @walk.lattice(), shape: @shape } }
+
 // Two figures count as the same exactly when one's lines could be laid on the other's.
 pub proof fn same_when_congruent(a: Figure, b: Figure, lattice: Lattice) {
   require a.walk.lattice() == lattice, b.walk.lattice() == lattice

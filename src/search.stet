@@ -3,11 +3,16 @@ part search_proof
 
 import parallel
 import ./book { Book, PageCount }
-import ./figure { Figure }
+import ./figure { Drawing, Figure }
 import ./walk { Angle, Recipe, Turn }
 
-pub data Request { angle: Angle, max_length: Int, max_pages: PageCount, min_width_mm: Int }
-  where min_width_mm >= 1
+pub data Request {
+  angle: Angle,
+  max_length: Int,
+  max_pages: PageCount,
+  min_width_mm: Int,
+  taken: [Drawing] = [],  // these are passed over, and use up no page
+} where min_width_mm >= 1
 
 // How many lists of one length were tried, and how many of those close.
 pub data Tally { length: Int, tried: Int = 0, closed: Int = 0 }
@@ -16,7 +21,7 @@ pub data Tally { length: Int, tried: Int = 0, closed: Int = 0 }
 const batch_size = 512
 
 pub fn make_book(request: Request, after_each_length: fn(Tally)) -> Book {
-  // Each figure has the angle and a length that were asked for, and all its regions can be colored.
+  // Each figure has the angle and a length that were asked for, can be colored, and isn't taken.
   claim request.allows(result)
 
   // No list that starts with a left turn is missed, for all the batching and shortcuts.
@@ -104,16 +109,19 @@ fn offer_all(edit book: Book, recipes: [Recipe], request: Request) {
     }
 
     invariant every i in 0..index {
-      if results[i] is some(figure) { book.accounts_for(figure) }
+      if results[i] is some(figure) { request.is_taken(figure) or book.accounts_for(figure) }
     }
 
-    if found is some(figure) { book.offer(figure) }
+    if found is some(figure) and not request.is_taken(figure) { book.offer(figure) }
   }
 }
+
+fn Request.is_taken(self, figure: Figure) -> Bool { @taken.has(figure.drawing()) }
 
 pub spec fn Request.allows(self, book: Book) -> Bool {
   book.max_pages == @max_pages and every figure in book.figures {
     @covers(figure.walk.recipe)
+      and not @is_taken(figure)
       and figure.has_no_region_under(@min_width_mm * 1000)
       and figure.nearly_takes_dot(@min_width_mm * 1000 - 10)
   }
@@ -131,12 +139,13 @@ pub spec fn Request.is_searched(self, book: Book, length: Int) -> Bool {
   }
 }
 
-// If the recipe closes, and has room to color, then the book accounts for its figure.
+// If the recipe closes, has room to color and isn't taken, then the book accounts for its figure.
 spec fn Request.is_judged(self, book: Book, recipe: Recipe) -> Bool {
   opaque
 
   every figure: Figure {
     if figure.walk.recipe == recipe
+        and not @is_taken(figure)
         and figure.richness > 0
         and figure.has_no_region_under(@min_width_mm * 1001)
         and figure.takes_dot(@min_width_mm * 1000 - 10) {

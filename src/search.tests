@@ -1,4 +1,5 @@
 import ./paper { Outline, Spot }
+import ./samples { figure_of }
 import ./shape { Shape }
 
 fn all_lists(length: Int) -> List<List<Turn>> {
@@ -107,6 +108,24 @@ test "the ranking still agrees when the richness to beat rises from batch to bat
   expected = plain_ranking(request)
   for max_pages in [1, 12, 40] {
     expect ranking_of(Request { ..request, max_pages }) == expected.first_items(max_pages)
+  }
+}
+
+test "figures that are taken make way for the next in the plain ranking" {
+  set_time_limit(120s)
+  request = Request { angle: each(Angle.all), max_length: 7, max_pages: 1000, min_width_mm: 5 }
+  var taken = List<Drawing>(), free = List<(Recipe, Int)>()
+  for place, (recipe, richness) in plain_ranking(request) {
+    if place % 3 == 1 {
+      free.push((recipe, richness))
+    } else {
+      mirrored = recipe.turns.map(turn => if turn is :left { "R" } else { "L" }).join("")
+      taken.push(figure_of(request.angle, mirrored).drawing())
+    }
+  }
+
+  for max_pages in [1, 7, 1000] {
+    expect ranking_of(Request { ..request, max_pages, taken }) == free.first_items(max_pages)
   }
 }
 
