@@ -1,0 +1,118 @@
+// Reads a teacher's plan for a whole book.
+import unicode
+import ./book { PageCount }
+import ./walk { Angle, Recipe, Turn }
+
+const max_characters = 40
+const max_turns = 24
+
+// Every chapter has an entry, so the entries tell what the chapters are.
+pub data Plan { title: Text, entries: List<Entry> }
+
+// A `draw` or a `best`. Lines are counted from 1.
+pub data Entry { line: Int, chapter: Chapter, wish: Wish }
+
+// Its line tells it from another chapter with the same title.
+pub data Chapter { line: Int, title: Text }
+
+pub type Wish = draw(Draw) | best(Best)
+pub data Draw { recipe: Recipe, name: Text? }
+pub data Best { count: PageCount, angle: Angle, max_length: Int }
+
+pub table Mistake | reason: LogLine {
+  not_utf8        | "this isn't UTF-8 text"
+  unknown_word    | "a line must start with title, chapter, draw or best"
+  no_title        | "the plan must start with its title"
+  second_title    | "the plan already has a title"
+  no_chapter      | "the plan has no chapter"
+  empty_chapter   | "this chapter has no figure"
+  outside_chapter | "a figure must be in a chapter"
+  text_length     | "a title or a name must have 1 to 40 characters"
+  draw_form       | "expected draw ANGLE TURNS [NAME]"
+  best_form       | "expected best COUNT ANGLE MAX_LENGTH"
+  angle           | "ANGLE must be 60, 90 or 120"
+  turns           | "TURNS must be 1 to 24 capital Ls and Rs"
+  number          | "COUNT and MAX_LENGTH must be whole numbers, at least 1 and under 2^63"
+}
+
+pub data Malformed { line: Int?, mistake: Mistake }
+
+// Fails with the mistake that's nearest the top.
+pub fn parse(file: [u8]) -> Plan {
+  var reader = Reader {}, line = 0
+  for bytes in (file.strip_prefix("\u{feff}") else file).split('\n') {
+    line += 1
+    if bytes.trim().is_empty() or bytes.trim().starts_with("#") { continue }
+    reader.add(line, bytes) catch Mistake(mistake) { fail Malformed { line, mistake } }
+  }
+
+  reader.end_chapter()
+  if reader.title is some(title) and reader.chapter is not none {
+    return Plan { title, entries: reader.entries }
+  }
+
+  fail Malformed { line: none, mistake: :no_chapter }
+}
+
+// The plan so far.
+data Reader { title: Text? = none, chapter: Chapter? = none, entries: List<Entry> = [] }
+
+fn Reader.add(edit self, line: Int, bytes: [u8]) {
+  // An empty chapter is further up than any mistake in the line that ends it.
+  if bytes.words().first() == "chapter".bytes { @end_chapter() }
+
+  words = (bytes.utf8() else fail Mistake.not_utf8).words().list()
+  (keyword, rest) = (words[0], words[1..])
+  if @title is none and keyword != "title" { fail Mistake.no_title }
+
+  match keyword {
+    "title" if @title is not none => fail Mistake.second_title
+    "title" => @title = text_of(rest)
+    "chapter" => @chapter = Chapter { line, title: text_of(rest) }
+    "draw" | "best" => {
+      chapter = @chapter else fail Mistake.outside_chapter
+      wish: Wish = if keyword == "draw" { :draw(draw_of(rest)) } else { :best(best_of(rest)) }
+      @entries.push(Entry { line, chapter, wish })
+    }
+    else => fail Mistake.unknown_word
+  }
+}
+
+fn Reader.end_chapter(self) {
+  if @chapter is some(chapter) and @entries.last()?.chapter != chapter {
+    fail Malformed { line: chapter.line, mistake: :empty_chapter }
+  }
+}
+
+fn draw_of(words: [Str]) -> Draw {
+  [degrees, letters, ..] = words else fail Mistake.draw_form
+  recipe = Recipe { angle: angle_of(degrees), turns: turns_of(letters) }
+  Draw { recipe, name: if words.size > 2 { text_of(words[2..]) } else { none } }
+}
+
+fn best_of(words: [Str]) -> Best {
+  [count, degrees, max_length] = words else fail Mistake.best_form
+  Best { count: positive_of(count), angle: angle_of(degrees), max_length: positive_of(max_length) }
+}
+
+fn text_of(words: [Str]) -> Text {
+  text = words.join(" ")
+  if not 1 <= unicode.grapheme_count(text) <= max_characters { fail Mistake.text_length }
+  text
+}
+
+fn angle_of(word: Str) -> Angle {
+  Angle.all.first_where(known => word.parse_digits(10) == known.degrees) else fail Mistake.angle
+}
+
+fn turns_of(word: Str) -> List<Turn> {
+  if word.size > max_turns or not word.bytes.all(letter => letter is 'L' | 'R') {
+    fail Mistake.turns
+  }
+
+  word.bytes.map(letter => if letter == 'L' { Turn.left } else { Turn.right })
+}
+
+fn positive_of(word: Str) -> Int {
+  if word.parse_digits(10) is some(number) and number >= 1 { number } else { fail Mistake.number }
+}

@@ -1,0 +1,99 @@
+import ./samples { recipe_of }
+
+test "a plan has its title, and its entries in order" {
+  first = Chapter { line: 2, title: "Warming up" }
+  second = Chapter { line: 5, title: "Warming up" }
+  kite = Draw { recipe: recipe_of(:third, "RLRR"), name: "Mia's #1 kite" }
+  square = Draw { recipe: recipe_of(:quarter, "L"), name: none }
+  expect parse("""
+    title Class 4's Rosettes
+    chapter Warming up
+    best 2 60 5
+    draw 120 RLRR Mia's #1 kite
+    chapter Warming up
+    draw 90 L
+    """)
+    == Plan {
+      title: "Class 4's Rosettes",
+      entries: [
+        Entry {
+          line: 3,
+          chapter: first,
+          wish: :best(Best { count: 2, angle: :sixth, max_length: 5 }),
+        },
+        Entry { line: 4, chapter: first, wish: :draw(kite) },
+        Entry { line: 6, chapter: second, wish: :draw(square) },
+      ],
+    }
+}
+
+test "blank lines, comments, extra spaces and Windows' habits change only the line numbers" {
+  expect parse("\u{feff}# A\r\n title  a \t b \r\n \r\nchapter C\r\n  #\r\nbest  1  90  2 \r\n")
+    == parse("\ntitle a b\n\nchapter C\n\nbest 1 90 2")
+}
+
+fn mistake_in(file: [u8]) -> (Int?, Mistake)? {
+  _ = parse(file) catch e { return (e.line, e.mistake) }
+  none
+}
+
+test "a mistake in the plan's outline names its line" {
+  expect mistake_in("# Spring\nchapter A\ndraw 90 L") == (2, :no_title)
+  expect mistake_in("title T\nchapter A\ndraw 90 L\ntitle T") == (4, :second_title)
+  expect mistake_in("title T\n{each("draw 90 L", "best 1 90 1")}\nchapter A")
+    == (2, :outside_chapter)
+  expect mistake_in("title T\nchapter A\n# to do\nchapter B\ndraw 90 L") == (2, :empty_chapter)
+  expect mistake_in("title T\nchapter A\ndraw 90 L\nchapter A\n\n") == (4, :empty_chapter)
+  expect mistake_in(each("", "# to do\n", "title T\n")) == (none, :no_chapter)
+}
+
+test "a wrong line is reported, and not the chapter that it leaves empty" {
+  cases: List<(Str, Mistake)> = [
+    ("Draw 90 L", :unknown_word),
+    ("chapters B", :unknown_word),
+    ("draw 90", :draw_form),
+    ("draw 45 L", :angle),
+    ("draw 90 lr", :turns),
+    ("draw 90 LXR", :turns),
+    ("draw 90 LLLLLLLLLLLLLLLLLLLLLLLLL", :turns),
+    ("best 1 90", :best_form),
+    ("best 1 90 5 # easy", :best_form),
+    ("best 90 1 5", :angle),
+    ("best 0 90 5", :number),
+    ("best 1 90 0", :number),
+    ("best -1 90 5", :number),
+    ("best 1.5 90 5", :number),
+    ("best 9223372036854775808 90 5", :number),
+  ]
+
+  for (line, mistake) in cases {
+    expect mistake_in("title T\nchapter A\n{line}\nchapter B\nnonsense") == (3, mistake)
+  }
+}
+
+test "an empty chapter is reported before a mistake in the next chapter's line" {
+  expect mistake_in("title T\nchapter A\nchapter\n") == (2, :empty_chapter)
+  expect mistake_in(concat(["title T\nchapter A\nchapter Zo", [0xeb]])) == (2, :empty_chapter)
+}
+
+test "only a comment may be in another encoding" {
+  expect mistake_in(concat(["title T\n# Zo", [0xeb], "\nchapter Zo", [0xeb]])) == (3, :not_utf8)
+}
+
+test "a text has 1 to 40 characters, as a person counts them" {
+  longest = each("W", "ë", "e\u{308}", "🇳🇿").repeat(40)
+  turns = "L".repeat(24)
+  expect mistake_in("title {longest}\nchapter {longest}\ndraw 90 {turns} {longest}") is none
+  expect mistake_in("title {longest}!") == (1, :text_length)
+  expect mistake_in("title T\nchapter {longest}!") == (2, :text_length)
+  expect mistake_in("title T\nchapter A\ndraw 90 L {longest}!") == (3, :text_length)
+  expect mistake_in("title \n") == (1, :text_length)
+  expect mistake_in("title T\nchapter \n") == (2, :text_length)
+}
+
+test "no file makes it panic" (rest: List<u8>) {
+  start = each("", "title ", "title T\nchapter A\n", "title T\nchapter A\ndraw 90 ")
+  if mistake_in(concat([start, rest])) is some((some(line), _)) {
+    expect 1 <= line <= 3 + rest.count(byte => byte == '\n')
+  }
+}
