@@ -1,5 +1,8 @@
-// Recipes and walks for the other tests.
+// Recipes, walks and books for the other tests.
+import ./choice
 import ./figure { Figure }
+import ./layout { Layout }
+import ./plan
 import ./walk { Angle, Recipe, Turn, Walk }
 
 pub type ShortList = List<Turn> where 1 <= it.size <= 12
@@ -18,4 +21,9 @@ pub fn walk_of(angle: Angle, letters: Str) -> Walk {
 
 pub fn figure_of(angle: Angle, letters: Str) -> Figure {
   Figure.of(walk_of(angle, letters), 1) else panic("the sample can't be colored")
+}
+
+pub fn layout_of(plan_text: Str) -> Layout {
+  parsed = plan.parse(plan_text)
+  Layout(parsed.title, choice.choose(parsed.entries, 5, _ => {}))
 }
