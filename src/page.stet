@@ -11,24 +11,37 @@ data Frame { x: F64, y: F64, side: F64 }
 const main_frame = Frame { x: 105.0, y: 120.0, side: F64(frame_mm) }
 const guide_frame = Frame { x: 38.0, y: 242.0, side: 46.0 }
 
-// The page is as wide as A4 and as tall as US Letter, so it prints at full size on both.
 pub fn render(figure: Figure, number: Int) -> Text {
+  content: Html = """
+    <text x="15" y="20" font-size="8" font-weight="bold">Rosette {number}</text>
+    {figure_and_recipe(figure)}
+    """
+
+  titled("Rosette {number}", content).xml() + "\n"
+}
+
+// The page is as wide as A4 and as tall as US Letter, so it prints at full size on both.
+pub fn titled(title: Str, content: Html) -> Html {
+  """
+    <svg xmlns="http://www.w3.org/2000/svg" width="210mm" height="279mm" viewBox="0 0 210 279" font-family="Helvetica, Arial, sans-serif" stroke-linejoin="round" stroke-linecap="round">
+    <title>{title}</title>
+    <rect width="210" height="279" fill="white"/>
+    {content}
+    </svg>
+    """
+}
+
+// All of a figure's page but its heading.
+pub fn figure_and_recipe(figure: Figure) -> Html {
   outline = points_text(placed(figure, main_frame))
   regions = figure.regions.size.with_noun("region", "regions")
   shapes = figure.shape_count.with_noun("shape", "shapes")
-  svg: Html = """
-    <svg xmlns="http://www.w3.org/2000/svg" width="210mm" height="279mm" viewBox="0 0 210 279" font-family="Helvetica, Arial, sans-serif" stroke-linejoin="round" stroke-linecap="round">
-    <title>Rosette {number}</title>
-    <rect width="210" height="279" fill="white"/>
-    <text x="15" y="20" font-size="8" font-weight="bold">Rosette {number}</text>
+  """
     <text x="195" y="20" font-size="4" text-anchor="end">{regions} in {shapes}</text>
     <polygon points="{outline}" fill="none" stroke="black" stroke-width="0.6"/>
     {guide(figure)}
     {instructions(figure)}
-    </svg>
     """
-
-  svg.xml() + "\n"
 }
 
 // Whether the text says that it's this page of a book for this angle, as `render` makes it say.

@@ -225,6 +225,20 @@ pub fn points_of(svg: Str, tag: Str) -> List<(F64, F64)> {
   })
 }
 
+pub fn pages_of(html: Str) -> List<Text> {
+  html.split_text("<svg").list()[1..].map(rest => copy rest.cut_text("</svg>").0)
+}
+
+// What a browser shows for each of the page's text elements.
+pub fn texts_of(svg: Str) -> List<Text> {
+  escapes = [("&lt;", "<"), ("&gt;", ">"), ("&quot;", "\""), ("&#39;", "'"), ("&amp;", "&")]
+  svg.split_text("<text ").list()[1..].map(element => {
+    var text = between(element, ">", "<")
+    for (escape, character) in escapes { text = text.replace(escape, character) }
+    text
+  })
+}
+
 pub fn Outline.on_page(svg: Str) -> Outline {
   Outline.through(points_of(svg, "polygon").map(((x, y)) => Spot { x, y }))
 }

@@ -1,0 +1,65 @@
+// These tests read the HTML as a teacher would, knowing nothing but what's on its pages.
+import ./paper { between, pages_of, texts_of }
+import ./samples { figure_of, layout_of }
+
+fn pages_for(plan_text: Str) -> List<Text> { pages_of(render(layout_of(plan_text))) }
+
+const two_chapters =
+  "title Ours\nchapter Easy\nbest 1 90 5\ndraw 120 RLRR Kite\nchapter Hard\ndraw 60 L"
+
+test "a book has a cover, the contents, and a page for each figure" {
+  [cover_page, contents, first, second, third] =
+    pages_for(two_chapters) else panic("the book should have five pages")
+
+  expect texts_of(cover_page) == ["Ours", "Name"] and cover_page.contains("<line ")
+  expect texts_of(contents).join("|")
+    == "Contents|Easy|3|Rosette 1|3|Kite|4|Hard|5|Rosette 3|5|Page 2"
+
+  expect texts_of(first)[..2] == ["Easy", "Rosette 1"] and texts_of(first).last() == "Page 3"
+  expect texts_of(second)[..2] == ["Easy", "Kite"] and texts_of(second).last() == "Page 4"
+  expect texts_of(third)[..2] == ["Hard", "Rosette 3"] and texts_of(third).last() == "Page 5"
+}
+
+test "under its heading, a figure has the same page as a loose one" {
+  kite = pages_for(two_chapters)[3]
+  loose = page.render(figure_of(:third, "RLRR"), 2)
+  expect kite.contains(between(loose, "Rosette 2</text>", "</svg>"))
+  expect kite.starts_with(between(loose, "<svg", "<title>"))
+}
+
+test "each line of the contents leads to the sheet that has its heading, or opens its chapter" {
+  set_time_limit(120s)
+  count = each(1, 24, 25, 26, 27, 28, 29, 30, 54, 55, 56)
+  pages = pages_for(
+    "title T\nchapter A\nbest {count} 90 9\nchapter B\nbest 2 60 5\nchapter C\ndraw 120 L"
+  )
+  contents = pages.filter(svg => texts_of(svg)[0] == "Contents")
+  expect contents.size == (count + 6).ceil_div(30)
+  expect pages.size == 1 + contents.size + count + 3
+
+  lines = contents.flat_map(svg => svg.split_text(`class="reference"`).map(texts_of).split_off(1))
+  expect lines.size == count + 6
+  for line in lines {
+    number = line[1].to_int() else panic("a line of the contents has no page")
+    texts = texts_of(pages[number - 1])
+    expect texts.last() == "Page {number}"
+    if ["A", "B", "C"].has(line[0]) {
+      expect texts[0] == line[0] and texts_of(pages[number - 2])[0] != line[0]
+    } else {
+      expect texts[1] == line[0]
+    }
+  }
+}
+
+test "texts print as they're typed" {
+  text = each("Squares & <more>", "&amp; \"Zoë's\"", "</title></svg><script>", `<!-- {1}`)
+  html = render(layout_of("title {text}\nchapter {text}\ndraw 90 L {text}"))
+  expect pages_of(html).map(svg => texts_of(svg).count(shown => shown == text)) == [1, 2, 2]
+  expect not html.contains("<script") and not html.contains("<!--")
+}
+
+test "the file needs no other" {
+  html = render(layout_of(two_chapters))
+  expect html.contains(`<meta charset="utf-8">`)
+  expect not ["src=", "href=", "url(", "@import"].any(link => html.contains(link))
+}
