@@ -2,8 +2,10 @@
 
 Makes a coloring book of spirolaterals. A turtle walks 1 step and turns, walks 2 and turns, and so on
 to the end of a short list, which it repeats until it's home. The command searches the left and right
-choices, and saves the richest distinct figures as SVG pages, each with its walking recipe.
+choices, and saves the richest distinct figures as SVG pages, each with its walking recipe. Or it
+follows a plan, and makes one book that prints in one go.
 
+## Loose pages
 Build it with `stet release`, and give it an angle (60, 90 or 120) and the longest list to try:
 
     $ out/main 60 13 --pages 3
@@ -31,6 +33,50 @@ Lengths from 9 to 17 make good books in about a second. Each one more doubles th
 up to two minutes on four cores. Progress goes to standard error. The exit code is 1 if no figure can be
 colored, 2 for a wrong command line, and 3 if the pages can't be saved. If a run fails or is stopped
 while it saves, run it again before you print, since the folder may hold pages from two books.
+
+## A whole book from a plan
+Write a plan as a UTF-8 text file:
+
+    title Class 4's Rosettes
+    chapter Warming up
+    best 2 90 5
+    draw 120 RLRR Mia's kite
+    chapter Harder
+    best 3 60 9
+
+| Line | |
+|-|-|
+| `title TEXT` | Comes first, once. |
+| `chapter TEXT` | Starts a chapter. There's at least one, each has a figure, and every figure is in one. |
+| `draw ANGLE TURNS [NAME]` | Adds a recipe of 1 to 24 capital Ls and Rs, drawn as it's written. |
+| `best COUNT ANGLE MAX_LENGTH` | Adds the COUNT richest figures of that search that the book doesn't already have. If fewer remain, it adds those and warns. |
+
+A TEXT or a NAME has 1 to 40 characters. Blank lines, lines that start with #, extra spaces and Windows
+line endings are ignored. Every `draw` claims its figure first, wherever it stands, and then the `best`
+lines choose from top to bottom. The book follows the plan's order.
+
+    $ out/main plan plan.txt
+    page 3  90 LLRRL x4  13 regions in 3 shapes, richness 39
+    page 4  90 LLLLR x4  9 regions in 3 shapes, richness 27
+    page 5  120 RLRR x3  7 regions in 2 shapes, richness 14
+    page 6  60 LRLLLLL x6  31 regions in 6 shapes, richness 186
+    page 7  60 LLLLRRRRL x6  31 regions in 6 shapes, richness 186
+    page 8  60 LLLLRLLLR x6  25 regions in 5 shapes, richness 125
+
+That saves book/book.html, which has a cover, the contents and a page for each figure, headed by its
+NAME or else "Rosette N". Open it in a browser, and print it at 100% on A4 or US Letter, upright and
+with the margins left at their default. `--out` and `--min-width` work as above, and `--pages` is
+refused. The file is replaced whole or not at all, and nothing else in the folder is touched.
+
+A run that fails lists nothing, and leaves an earlier book as it was. It reports the first of these
+faults, with its line:
+
+| Exit code | Fault |
+|-|-|
+| 2 | The plan can't be read, or breaks the form above. |
+| 1 | A `draw` never closes, has a region that's too thin, or repeats an earlier one. No search has run yet. |
+| 1 | A `best` finds nothing. |
+| 3 | The book can't be saved. |
 
 ## What's proved
 The proofs are about the figures that are handed over to be drawn, and stop short of the SVG. They

@@ -1,7 +1,9 @@
-// Saves a book as one file for each page.
+// Saves a search's book as one file for each page, and a plan's as one file.
 import file_details
 import io
 import ./book { Book }
+import ./document
+import ./layout { Layout }
 import ./page
 import ./walk { Angle }
 
@@ -49,4 +51,11 @@ fn page_number(angle: Angle, name: Str) -> Int? {
   ending = try name.cut_last('-').1
   number = try ending.trim_suffix(".svg").to_int()
   if name == page_name(angle, number) { number } else { none }
+}
+
+pub fn save_document(folder: Path, layout: Layout) {
+  // `inside` refuses a link, which would have the save replace some other file.
+  path = folder.inside("book.html") else panic("the name is a plain one")
+  io.make_folders(folder)
+  io.save(path, document.render(layout))
 }

@@ -1,50 +1,82 @@
 // rosettes ANGLE MAX_LENGTH [--out FOLDER] [--pages N] [--min-width MM]
+// rosettes plan FILE [--out FOLDER] [--min-width MM]
 import cli
 import io
 import system
 import ./book { PageCount }
+import ./choice { Choice }
 import ./figure { Figure }
-import ./folder { page_name, save_book }
-import ./search { Request }
+import ./folder { page_name, save_book, save_document }
+import ./layout { Layout }
+import ./plan
+import ./search { Request, Tally }
 import ./walk { Angle }
 
 // Makes a coloring book of spirolaterals, which repeat the steps 1, 2, 3 … and turn after each.
+// Give ANGLE and MAX_LENGTH for loose SVG pages, or a plan for a whole book.
 data Options {
-  angle: Int,               // degrees in each turn: 60, 90 or 120
-  max_length: Positive,     // the longest list of steps to try; each one more doubles the time
-  out: cli.File?,           // the folder for the SVG pages (default: book)
-  pages: PageCount = 12,    // the most figures to keep
+  angle: Int?,            // degrees in each turn: 60, 90 or 120
+  max_length: Positive?,  // the longest list of steps to try; each one more doubles the time
+  command: Command?,
+  out: cli.File?,           // the folder for the SVG pages or book.html (default: book)
+  pages: PageCount?,        // the most loose pages to keep (default: 12); not for a plan
   min_width: Positive = 5,  // in mm; each region must fit a dot this wide, and not be mostly thin
 }
 
 Options is cli.Cli {
   angle as "ANGLE",
   max_length as "MAX_LENGTH",
+  command as "COMMAND",
   out as "-o --out FOLDER",
   pages as "-n --pages N",
   min_width as "--min-width MM"
 }
 
+type Command =
+  // Makes book.html from FILE, whose lines are `title TEXT`, and then for each chapter
+  // `chapter TEXT` and any mix of `draw ANGLE TURNS [NAME]` and `best COUNT ANGLE MAX_LENGTH`.
+  | plan(file: cli.File)
+
 type Positive = Int where it >= 1
 
-// Only `run` saves a book, so its claims cover every page.
-claim never uses files except [run]
+const default_pages = 12
+
+// Only these save a book, so their claims cover every page.
+claim never uses files except [run, run_plan]
 
 fn main() -> u8 {
-  options = cli.read<Options>("rosettes") catch e { return cli.report(e) }
-  angle = Angle.all.first_where(known => known.degrees == options.angle)
-    else return cli.report(cli.invalid("rosettes", "ANGLE must be 60, 90 or 120"))
+  options = cli.read<Options>("rosettes") catch e {
+    // The two operands are only optional to make way for `plan`.
+    if e.reason is :too_many and e.command == "" {
+      return refuse("too many arguments for ANGLE MAX_LENGTH: expected 2")
+    }
 
-  request = Request {
-    angle,
-    max_length: options.max_length,
-    max_pages: options.pages,
-    min_width_mm: options.min_width,
+    return cli.report(e)
   }
 
   out: Path = if options.out is some(named) { named.path() } else { "book" }
+  if options.command is some(:plan(file)) {
+    if options.pages is not none { return refuse("--pages can't be used with a plan") }
+    return run_plan(file.path(), out, options.min_width)
+  }
+
+  (some(degrees), some(max_length)) = (options.angle, options.max_length)
+    else return refuse("too few arguments for ANGLE MAX_LENGTH: expected 2")
+
+  angle = Angle.all.first_where(known => known.degrees == degrees)
+    else return refuse("ANGLE must be 60, 90 or 120")
+
+  request = Request {
+    angle,
+    max_length,
+    max_pages: options.pages else default_pages,
+    min_width_mm: options.min_width,
+  }
+
   run(request, out) catch e { io.report(3, "rosettes: {e}") }
 }
+
+fn refuse(reason: LogLine) -> u8 { cli.report(cli.invalid("rosettes", reason)) }
 
 fn run(request: Request, out: Path) -> u8 {
   // What's saved is the whole search's book, and an empty one never replaces earlier pages.
@@ -59,10 +91,7 @@ fn run(request: Request, out: Path) -> u8 {
   claim if succeeds and result == 0 { save_book returned _ }
 
   io.make_folders(out)  // A bad folder should be reported before a long search.
-  book = search.make_book(request, tally => {
-    io.print_error("length {tally.length}: {tally.closed} of {tally.tried} close")
-  })
-
+  book = search.make_book(request, show_progress)
   if book.figures.is_empty() {
     return io.report(1, "rosettes: every figure has a region that's narrower than --min-width")
   }
@@ -73,6 +102,41 @@ fn run(request: Request, out: Path) -> u8 {
   }
 
   0
+}
+
+fn run_plan(file: Path, out: Path, min_width_mm: Positive) -> u8 {
+  text = io.read(file) catch e { return io.report(2, "rosettes: {e}") }
+  parsed = plan.parse(text) catch e {
+    line = e.line else return io.report(2, "rosettes: {e.mistake.reason}")
+    return io.report(2, "rosettes: line {line}: {e.mistake.reason}")
+  }
+
+  choices = choice.choose(parsed.entries, min_width_mm, show_progress) catch e {
+    return io.report(1, "rosettes: line {e.line}: {e.obstacle.reason()}")
+  }
+
+  warnings = choices.filter_map(shortfall)
+  layout = Layout(parsed.title, choices)
+  save_document(out, layout) catch e { return io.report(3, "rosettes: {e}") }
+
+  for warning in warnings { io.print_error(warning) }
+  for index, plate in layout.plates {
+    degrees = plate.figure.walk.recipe.angle.degrees
+    Console.print("page {layout.page_of(index)}  {degrees} {summary(plate.figure)}")
+  }
+
+  0
+}
+
+fn shortfall(chosen: Choice) -> Text? {
+  Choice { entry, figures } = chosen
+  :best(best) = entry.wish else return none
+  if figures.size == best.count { return none }
+  "rosettes: line {entry.line}: warning: found only {figures.size} of {best.count} figures"
+}
+
+fn show_progress(tally: Tally) {
+  io.print_error("length {tally.length}: {tally.closed} of {tally.tried} close")
 }
 
 fn summary(figure: Figure) -> Text {

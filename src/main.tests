@@ -1,7 +1,7 @@
 // These tests run the real main on a simulated machine.
 import server/scenarios { CommandResult, check_concurrent, read_file, run_command, write_file }
 import ./page
-import ./paper { Outline, between }
+import ./paper { Outline, between, pages_of, texts_of }
 import ./samples { figure_of }
 
 fn with_tool(scene: fn()) {
@@ -150,6 +150,12 @@ test "a wrong command line exits with 2, and names the mistake" with scenarios {
       ("90 0", "MAX_LENGTH"),
       ("90 3 --pages 0", "--pages"),
       ("90 3 --min-width 0", "--min-width"),
+      ("90 3 4", "too many arguments for ANGLE MAX_LENGTH: expected 2"),
+      ("plan", "FILE"),
+      ("plan missing.txt", "missing.txt"),
+      ("plan notes.txt --pages 12", "--pages"),
+      ("-n 3 plan notes.txt", "--pages"),
+      ("plan notes.txt --min-width 0", "--min-width"),
     ] {
       ran = run_command(arguments)
       expect ran.exit_code == 2 and ran.stdout == ""
@@ -249,4 +255,222 @@ test "a page that was renamed to keep it outlasts the next book" with scenarios 
 
 test "two runs at once don't mix their pages" with scenarios {
   with_tool(() => check_concurrent("90 3 --pages 3", "90 5 --pages 2"))
+}
+
+fn follow(plan_text: Str, options: Str = "") -> CommandResult {
+  write_file("plan.txt", plan_text)
+  run_command("plan plan.txt {options}")
+}
+
+// What's on standard error, apart from the progress.
+fn messages_of(ran: CommandResult) -> List<Text> {
+  ran.stderr.lines().filter(line => not line.starts_with("length ")).map(line => copy line)
+}
+
+// Each listed figure has to be on the sheet that the listing gives, and the last on the last.
+fn expect_book(ran: CommandResult, listing: Str, folder: Str = "book") {
+  expect ran.exit_code == 0 and ran.stdout == listing
+  pages = pages_of(read_file("{folder}/book.html") else panic("the book wasn't saved"))
+  for line in listing.lines() {
+    [_, number, degrees, letters, ..] = line.words().list() else panic("the line is too short")
+    svg = pages[(number.to_int() else panic("the line has no page")) - 1]
+    moves = texts_of(svg).filter(text => text[0].is_digit() and not text.contains("region"))
+    turns = moves.join(" · ").split_text(" · ").map(move => move.ends_with("left"))
+    expect turns == letters.bytes.map(letter => letter == 'L')
+    expect svg.contains("then turn {degrees}°") and texts_of(svg).last() == "Page {number}"
+  }
+
+  expect listing.lines().last()?.starts_with("page {pages.size} ") == true
+}
+
+test "README.md's plan makes the book that's shown there" with scenarios {
+  with_tool(() => {
+    plan_text = """
+      title Class 4's Rosettes
+      chapter Warming up
+      best 2 90 5
+      draw 120 RLRR Mia's kite
+      chapter Harder
+      best 3 60 9
+
+      """
+
+    listing = """
+      page 3  90 LLRRL x4  13 regions in 3 shapes, richness 39
+      page 4  90 LLLLR x4  9 regions in 3 shapes, richness 27
+      page 5  120 RLRR x3  7 regions in 2 shapes, richness 14
+      page 6  60 LRLLLLL x6  31 regions in 6 shapes, richness 186
+      page 7  60 LLLLRRRRL x6  31 regions in 6 shapes, richness 186
+      page 8  60 LLLLRLLLR x6  25 regions in 5 shapes, richness 125
+
+      """
+
+    ran = follow(plan_text)
+    expect_book(ran, listing)
+    expect messages_of(ran) == []
+  })
+}
+
+test "each best passes over what the draws, and the bests above it, have taken" with scenarios {
+  with_tool(() => {
+    plan_text = [
+      "# Spring term",
+      "title Squares & <more>",
+      "",
+      "chapter Short",
+      "best  2  90  5",
+      "chapter Long",
+      "best 6 90 7",
+      "chapter Our own",
+      "draw 90 RRLLR Zoë's windmill",
+      "draw 90 LLRRRRL",
+    ]
+      .map(line => "{line}\r\n")
+      .join("")
+
+    listing = """
+      page 3  90 LLLLR x4  9 regions in 3 shapes, richness 27
+      page 4  90 LRRRR x4  9 regions in 2 shapes, richness 18
+      page 5  90 LLLLRRR x4  13 regions in 4 shapes, richness 52
+      page 6  90 LLRRLLL x4  13 regions in 4 shapes, richness 52
+      page 7  90 LRLLLLL x4  13 regions in 4 shapes, richness 52
+      page 8  90 LRRLLLL x4  13 regions in 4 shapes, richness 52
+      page 9  90 LLLLLLR x4  9 regions in 3 shapes, richness 27
+      page 10  90 LLLRLLR x4  9 regions in 3 shapes, richness 27
+      page 11  90 RRLLR x4  13 regions in 3 shapes, richness 39
+      page 12  90 LLRRRRL x4  16 regions in 3 shapes, richness 48
+
+      """
+
+    ran = follow(plan_text)
+    expect_book(ran, listing)
+    expect messages_of(ran) == []
+  })
+}
+
+test "a 31st line of contents moves every figure on by a page" with scenarios {
+  with_tool(() => {
+    plan_text = """
+      title Thirty-one lines
+      chapter Triangles
+      best 14 120 6
+      chapter Squares
+      best 15 90 7
+
+      """
+
+    listing = """
+      page 4  120 LRRRRL x3  21 regions in 4 shapes, richness 84
+      page 5  120 LRRLLL x3  18 regions in 3 shapes, richness 54
+      page 6  120 LRLLLL x3  15 regions in 3 shapes, richness 45
+      page 7  120 LRRLRR x3  10 regions in 4 shapes, richness 40
+      page 8  120 LRLLRL x3  13 regions in 3 shapes, richness 39
+      page 9  120 LRLRLL x3  13 regions in 3 shapes, richness 39
+      page 10  120 LLRRL x3  12 regions in 3 shapes, richness 36
+      page 11  120 LLLLRL x3  9 regions in 3 shapes, richness 27
+      page 12  120 LRLRL x3  12 regions in 2 shapes, richness 24
+      page 13  120 LLLRLR x3  7 regions in 3 shapes, richness 21
+      page 14  120 LLLRRL x3  7 regions in 3 shapes, richness 21
+      page 15  120 LLRRLL x3  7 regions in 3 shapes, richness 21
+      page 16  120 LLRRRR x3  7 regions in 3 shapes, richness 21
+      page 17  120 LRRRRR x3  7 regions in 3 shapes, richness 21
+      page 18  90 LLLLRRR x4  13 regions in 4 shapes, richness 52
+      page 19  90 LLRRLLL x4  13 regions in 4 shapes, richness 52
+      page 20  90 LRLLLLL x4  13 regions in 4 shapes, richness 52
+      page 21  90 LRRLLLL x4  13 regions in 4 shapes, richness 52
+      page 22  90 LLLRRRL x4  16 regions in 3 shapes, richness 48
+      page 23  90 LLRRL x4  13 regions in 3 shapes, richness 39
+      page 24  90 LLLLR x4  9 regions in 3 shapes, richness 27
+      page 25  90 LLLLLLR x4  9 regions in 3 shapes, richness 27
+      page 26  90 LLLRLLR x4  9 regions in 3 shapes, richness 27
+      page 27  90 LLRRLRL x4  9 regions in 3 shapes, richness 27
+      page 28  90 LLRRRLL x4  9 regions in 3 shapes, richness 27
+      page 29  90 LRLLRRL x4  9 regions in 3 shapes, richness 27
+      page 30  90 LRRLRRR x4  9 regions in 3 shapes, richness 27
+      page 31  90 LRRRRRR x4  9 regions in 3 shapes, richness 27
+      page 32  90 LLLLLLL x4  12 regions in 2 shapes, richness 24
+
+      """
+
+    ran = follow(plan_text)
+    expect_book(ran, listing)
+    expect messages_of(ran) == []
+  })
+}
+
+test "a best that runs short adds what there is, and warns" with scenarios {
+  with_tool(() => {
+    plan_text = """
+      title Thick crayons
+      chapter All there are
+      best 40 90 3
+      draw 120 L
+
+      """
+
+    listing = """
+      page 3  90 L x4  1 region in 1 shape, richness 1
+      page 4  90 LLR x4  1 region in 1 shape, richness 1
+      page 5  90 LRR x4  1 region in 1 shape, richness 1
+      page 6  120 L x3  1 region in 1 shape, richness 1
+
+      """
+
+    ran = follow(plan_text, "--min-width 100 --out spring")
+    expect_book(ran, listing, "spring")
+    expect messages_of(ran) == ["rosettes: line 3: warning: found only 3 of 40 figures"]
+  })
+}
+
+test "a plan's first fault is reported, nothing is listed, and the earlier book stays"
+    with scenarios {
+  cases: List<(Str, Int, Str)> = [
+    (
+      "title Twins\nchapter Ours\ndraw 120 LLRRL Ana\n\ndraw 120 RLLLR Ben\n",
+      1,
+      "line 5: this is the same figure as line 3",
+    ),
+    (
+      "title Lost turtle\nchapter Ours\nbest 1 60 40\ndraw 90 LR Sam\n",
+      1,
+      "line 4: this walk never closes",
+    ),
+    (
+      "title Nothing left\nchapter First\nbest 1 90 1\nchapter Ours\ndraw 90 R A square\n",
+      1,
+      "line 3: every figure of this search is already in the book, or too thin to color",
+    ),
+    (
+      "title Gaps\nchapter First\ndraw 90 LR\n# to do\nchapter Empty\nchapter Last\nbest 1 90 5\n",
+      2,
+      "line 5: this chapter has no figure",
+    ),
+    ("title Nothing yet\n", 2, "the plan has no chapter"),
+    (
+      "title Short\nchapter A\nbest 9 90 1\nbest 1 90 1\n",
+      1,
+      "line 4: every figure of this search is already in the book, or too thin to color",
+    ),
+  ]
+
+  with_tool(() => {
+    write_file("book/book.html", "earlier")
+    for (plan_text, exit_code, message) in cases {
+      ran = follow(plan_text)
+      expect ran.exit_code == exit_code and ran.stdout == ""
+      expect messages_of(ran) == ["rosettes: {message}"]
+      expect read_file("book/book.html") == "earlier"
+    }
+  })
+}
+
+test "a draw is held to --min-width" with scenarios {
+  with_tool(() => {
+    plan_text = "title Thin\nchapter A\ndraw 90 LLRL\n"
+    expect follow(plan_text, "--min-width 30").exit_code == 0
+    expect follow(plan_text, "--min-width {each(31, Int.max_value())}") == CommandResult {
+      exit_code: 1,
+      stderr: "rosettes: line 3: this figure has a region that's narrower than --min-width\n",
+    }
+  })
 }
