@@ -474,3 +474,55 @@ test "a draw is held to --min-width" with scenarios {
     }
   })
 }
+
+const square_plan = "title One\nchapter A\ndraw 90 L\n"
+
+test "a book that can't be saved exits with 3, unless the plan has a fault" with scenarios {
+  with_tool(() => {
+    ran = follow(square_plan, "--out notes.txt")
+    expect ran.exit_code == 3 and ran.stdout == ""
+    expect ran.stderr.starts_with("rosettes: \"notes.txt\": ")
+    expect follow("{square_plan}best 1 90 1", "--out notes.txt").exit_code == 1
+  })
+}
+
+test "on a full disk, a plan exits with 3 and keeps the earlier book" with scenarios {
+  with_tool(() => {
+    write_file("book/book.html", "earlier")
+    write_file("plan.txt", square_plan)
+    scenarios.set_disk_fault(:full)
+    ran = run_command("plan plan.txt")
+    expect ran.exit_code == 3 and ran.stdout == ""
+    expect read_file("book/book.html") == "earlier"
+  })
+}
+
+test "whatever stops a plan, book.html is the old one or the new one" with scenarios {
+  set_time_limit(120s)
+  with_tool(() => {
+    write_file("book/book.html", "earlier")
+    write_file("plan.txt", square_plan)
+    scenarios.check_all_or_nothing("plan plan.txt")
+  })
+}
+
+test "a plan and loose pages leave each other's files alone" with scenarios {
+  with_tool(() => {
+    expect run_command("90 3 --pages 3").exit_code == 0
+    loose = saved_pages()
+    expect follow(square_plan).exit_code == 0
+    expect saved_pages() == loose
+
+    planned = read_file("book/book.html")
+    expect run_command("90 3 --pages 1").exit_code == 0
+    expect read_file("book/book.html") == planned
+  })
+}
+
+test "two plans at once leave one whole book" with scenarios {
+  with_tool(() => {
+    write_file("one.txt", square_plan)
+    write_file("two.txt", "title Two\nchapter B\ndraw 60 L\n")
+    check_concurrent("plan one.txt", "plan two.txt")
+  })
+}
