@@ -54,6 +54,10 @@ fn page_number(angle: Angle, name: Str) -> Int? {
 }
 
 pub fn save_document(folder: Path, layout: Layout) {
+  claim never uses files except [io.make_folders, io.save]
+  claim io.save.calls.size <= 1
+  claim if succeeds { io.save returned _ }
+
   // `inside` refuses a link, which would have the save replace some other file.
   path = folder.inside("book.html") else panic("the name is a plain one")
   io.make_folders(folder)

@@ -18,8 +18,11 @@ pub type Layout {
   pub readonly plates: List<Plate>,
   contents: List<Reference>,
 }
+  claim lists_all(@contents, @plates)
 
 pub fn Layout.new(title: Str, take choices: List<Choice>) -> Layout {
+  claim result.plates.map(plate => plate.figure) == (old choices).flat_map(chosen => chosen.figures)
+
   plates = plates_of(choices)
   contents = contents_of(plates)
   Layout { title, plates, contents }
@@ -32,17 +35,40 @@ pub fn Layout.page_of(self, plate_index: Int) -> Int {
 
 // In the order that they print.
 pub fn Layout.sheets(self) -> List<Sheet> {
+  // Each plate prints once, on the sheet that `page_of` gives.
+  claim result.size == @page_of(@plates.size) - 1 and result[0] == :cover
+  claim every index in 0..@plates.size { result[@page_of(index) - 1] == :plate(index) }
+  claim every at, sheet in result {
+    if sheet is :plate(index) { at + 1 == @page_of(index) }
+  }
+
+  // The contents start on page 2, with 30 lines to a page, and none of them is lost.
+  claim every at, reference in @contents {
+    result[1 + at / 30] is :contents(lines) and lines.get(at % 30) == reference
+  }
+
   var sheets: List<Sheet> = [:cover]
-  for lines in @contents.chunks(lines_per_sheet) { sheets.push(:contents(lines)) }
+  for first in 0..@contents.size by lines_per_sheet {
+    sheets.push(:contents(@contents[first..].first_items(lines_per_sheet)))
+  }
+
   for index in 0..@plates.size { sheets.push(:plate(index)) }
   sheets
 }
 
 fn plates_of(take choices: List<Choice>) -> List<Plate> {
+  claim result.map(plate => plate.figure) == (old choices).flat_map(chosen => chosen.figures)
+
   var plates = List<Plate>()
-  for Choice { entry, figures } in take choices {
+  for index, Choice { entry, figures } in take choices {
+    invariant plates.map(plate => plate.figure)
+      == (old choices)[..index].flat_map(chosen => chosen.figures)
+
+    spec earlier = plates.map(plate => plate.figure)
     name: Text? = if entry.wish is :draw(draw) { draw.name } else { none }
-    for figure in take figures {
+    for at, figure in take figures {
+      invariant plates.map(plate => plate.figure) == earlier + (old choices)[index].figures[..at]
+
       heading = name else "Rosette {plates.size + 1}"
       plates.push(Plate { figure, heading, chapter: entry.chapter })
     }
@@ -51,9 +77,23 @@ fn plates_of(take choices: List<Choice>) -> List<Plate> {
   plates
 }
 
+// The contents have a line for each plate, one for each chapter at its first plate, and no other.
+spec fn lists_all(contents: [Reference], plates: [Plate]) -> Bool {
+  every reference: Reference {
+    at = reference.plate_index
+    contents.has(reference)
+      == (0 <= at < plates.size
+        and (not reference.is_chapter or at == 0 or plates[at - 1].chapter != plates[at].chapter))
+  }
+}
+
 fn contents_of(plates: [Plate]) -> List<Reference> {
+  claim lists_all(result, plates)
+
   var contents = List<Reference>()
   for plate_index, plate in plates {
+    invariant lists_all(contents, plates[..plate_index])
+
     if plate_index == 0 or plates[plate_index - 1].chapter != plate.chapter {
       contents.push(Reference { plate_index, is_chapter: true })
     }

@@ -30,6 +30,8 @@ pub fn Field.filled(self, text: Str) -> Html {
 data Fitting { size_microns: Int, width_microns: Int }
 
 fn Field.fit(self, percent: Int) -> Fitting {
+  claim if percent >= 0 { 0 <= result.width_microns <= @width * 1000 }
+
   size_microns = min(@size * microns_per_mm, @width * microns_per_mm * 100 / max(percent, 1))
   Fitting { size_microns, width_microns: size_microns * percent / 100 }
 }

@@ -105,6 +105,13 @@ fn run(request: Request, out: Path) -> u8 {
 }
 
 fn run_plan(file: Path, out: Path, min_width_mm: Positive) -> u8 {
+  claim never uses files except [io.read, save_document]
+  claim before save_document(_, _) { choice.choose returned _ }
+
+  // Only a book that was saved is listed, and a run succeeds exactly when its book was saved.
+  claim before Console.print(_) { save_document returned _ }
+  claim (result == 0) == (save_document returned _)
+
   text = io.read(file) catch e { return io.report(2, "rosettes: {e}") }
   parsed = plan.parse(text) catch e {
     line = e.line else return io.report(2, "rosettes: {e.mistake.reason}")
