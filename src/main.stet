@@ -106,7 +106,13 @@ fn run(request: Request, out: Path) -> u8 {
 
 fn run_plan(file: Path, out: Path, min_width_mm: Positive) -> u8 {
   claim never uses files except [io.read, save_document]
-  claim before save_document(_, _) { choice.choose returned _ }
+
+  // What's saved is laid out from choices that keep the plan's rules, at the width that was given.
+  claim before save_document(_, saved) { Layout.new returned saved }
+  claim before Layout.new(_, chosen) {
+    choice.has_no_repeats(chosen)
+      and every index in 0..chosen.size { choice.is_met(chosen, index, min_width_mm) }
+  }
 
   // Only a book that was saved is listed, and a run succeeds exactly when its book was saved.
   claim before Console.print(_) { save_document returned _ }

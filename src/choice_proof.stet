@@ -1,0 +1,98 @@
+// What it means for a plan's choices to be right. None of this is built.
+part of choice
+
+spec fn follows(choices: [Choice], entries: [Entry]) -> Bool {
+  choices.size == entries.size and every at, chosen in choices { chosen.entry == entries[at] }
+}
+
+// No figure is there twice, within one choice or across two.
+pub spec fn has_no_repeats(choices: [Choice]) -> Bool {
+  (every chosen in choices { all_differ(chosen.figures) }) and every later in 0..choices.size {
+    every earlier in 0..later {
+      every figure in choices[later].figures {
+        not holds(choices[earlier].figures, figure.drawing())
+      }
+    }
+  }
+}
+
+// The entry at this index got what it asked for.
+pub spec fn is_met(choices: [Choice], index: Int, min_width_mm: Int) -> Bool {
+  Choice { entry, figures } = choices.get(index) else return false
+  match entry.wish {
+    :draw(draw) => figures.size == 1
+      and figures[0].walk.recipe == draw.recipe
+      and can_color(figures[0], min_width_mm)
+    :best(best) => not figures.is_empty()
+      and is_ranking(figures, best, min_width_mm)
+      and every figure: Figure {
+        if is_candidate(figure, best, min_width_mm) {
+          is_claimed(choices, index, figure.drawing()) or outranks(figures, best, figure)
+        }
+      }
+  }
+}
+
+spec fn can_color(figure: Figure, min_width_mm: Int) -> Bool {
+  figure.has_no_region_under(min_width_mm * 1000)
+    and figure.nearly_takes_dot(min_width_mm * 1000 - 10)
+}
+
+spec fn is_in_search(recipe: Recipe, best: Best) -> Bool {
+  recipe.angle == best.angle
+    and recipe.turns.size <= best.max_length
+    and recipe.turns.first() is some(:left)
+}
+
+// They're from this search, can be colored, come richest first, and are no more than it asked for.
+spec fn is_ranking(figures: [Figure], best: Best, min_width_mm: Int) -> Bool {
+  figures.size <= best.count
+    and (every figure in figures {
+      is_in_search(figure.walk.recipe, best) and can_color(figure, min_width_mm)
+    })
+    and every later in 0..figures.size {
+      every earlier in 0..later { figures[earlier].richness >= figures[later].richness }
+    }
+}
+
+// A figure that the search has to consider. As for loose pages, that takes a thousandth to spare.
+spec fn is_candidate(figure: Figure, best: Best, min_width_mm: Int) -> Bool {
+  is_in_search(figure.walk.recipe, best)
+    and figure.richness > 0
+    and figure.has_no_region_under(min_width_mm * 1001)
+    and figure.takes_dot(min_width_mm * 1000 - 10)
+}
+
+// A `draw` anywhere has the drawing, or the entry at this index does, or one above it.
+spec fn is_claimed(choices: [Choice], index: Int, drawing: Drawing) -> Bool {
+  any at in 0..choices.size {
+    (at <= index or choices[at].entry.wish is :draw(_)) and holds(choices[at].figures, drawing)
+  }
+}
+
+// The `best` has its full count, each at least as rich as some way to walk the figure's drawing.
+spec fn outranks(figures: [Figure], best: Best, figure: Figure) -> Bool {
+  figures.size == best.count and any twin: Figure {
+    twin.drawing() == figure.drawing() and every kept in figures { kept.richness >= twin.richness }
+  }
+}
+
+spec fn holds(figures: [Figure], drawing: Drawing) -> Bool {
+  any figure in figures { figure.drawing() == drawing }
+}
+
+spec fn all_differ(figures: [Figure]) -> Bool {
+  every later in 0..figures.size {
+    every earlier in 0..later { figures[earlier].drawing() != figures[later].drawing() }
+  }
+}
+
+spec fn are_new(figures: [Figure], taken: [Drawing]) -> Bool {
+  all_differ(figures) and every figure in figures { not taken.has(figure.drawing()) }
+}
+
+spec fn lists(taken: [Drawing], choices: [Choice]) -> Bool {
+  every drawing: Drawing {
+    taken.has(drawing) == any chosen in choices { holds(chosen.figures, drawing) }
+  }
+}
