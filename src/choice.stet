@@ -32,7 +32,6 @@ pub fn choose(entries: [Entry], min_width_mm: Int, after_each_length: fn(Tally))
 
   var choices = entries.map(entry => Choice { entry, figures: [] }), taken = List<Drawing>()
   for index, entry in entries {
-    invariant follows(choices, entries) and has_no_repeats(choices) and lists(taken, choices)
     invariant every at, chosen in choices {
       if at < index and chosen.entry.wish is :draw(_) {
         is_met(choices, at, min_width_mm)

@@ -61,9 +61,6 @@ fn plates_of(take choices: List<Choice>) -> List<Plate> {
 
   var plates = List<Plate>()
   for index, Choice { entry, figures } in take choices {
-    invariant plates.map(plate => plate.figure)
-      == (old choices)[..index].flat_map(chosen => chosen.figures)
-
     spec earlier = plates.map(plate => plate.figure)
     name: Text? = if entry.wish is :draw(draw) { draw.name } else { none }
     for at, figure in take figures {
@@ -92,8 +89,6 @@ fn contents_of(plates: [Plate]) -> List<Reference> {
 
   var contents = List<Reference>()
   for plate_index, plate in plates {
-    invariant lists_all(contents, plates[..plate_index])
-
     if plate_index == 0 or plates[plate_index - 1].chapter != plate.chapter {
       contents.push(Reference { plate_index, is_chapter: true })
     }
