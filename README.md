@@ -87,21 +87,33 @@ cover runs that finish, and don't rule out a panic.
 - **The recipe.** A figure's lines are those that its recipe draws, in order. Each begins where the
   one before it ends, and the last ends at the start.
 - **No repeats.** No figure in the book could be laid on another by turning, mirroring and sliding it
-  on their lattice. Only a figure that could is taken for a repeat.
+  on their lattice. Only a figure that could is passed over as a repeat. In a plan this holds across
+  all its lines.
 - **Room to color.** Each region that was found in a figure of the book passes the first test, and
   has a place where the dot crosses none of its lines, to within a billionth of a millimeter. Finding
   the regions, with their areas, their borders and what lies inside them, is only tested.
-- **The richest.** The book keeps its figures richest first, within its number of pages. The search
+- **The richest.** Loose pages come richest first, within their number of pages. The search
   misses no list that starts with a left turn, closes, scores above 0, and in each region passes the
   first test with a thousandth to spare and has room for the dot. The dot needs nothing to spare, and
   its center may be at any fraction of a step. Either the list's drawing is in the book, or the book
   is full of figures at least as rich as some way to walk that drawing.
+- **A plan's figures.** Each `draw` gets the figure of its own recipe. Each `best` gets from 1 to COUNT
+  figures of its search, richest first, and misses none in the sense above, except those that a `draw`
+  or a `best` further up has. The book has just those figures, in the order of the plan's entries.
+  Reading the entries from the file, and when a plan is refused, are only tested.
+- **Page numbers.** In the book's list of sheets, the cover is first, the contents follow at 30 lines
+  to a sheet, and each figure is at the page number that's worked out for it, and nowhere else. The
+  contents have a line for each figure, and one at each chapter's first figure. Writing those numbers
+  in the HTML and the listing is only tested.
 - **Size.** At its chosen scale, a figure is no more than 180 mm wide or tall. Converting its corners
   from the lattice to the paper is only tested.
-- **Saving.** Only the book from a finished search is saved, and never an empty one. A run that makes
+- **Saving loose pages.** Only the book from a finished search is saved, and never an empty one. A run that makes
   a book doesn't succeed if a page couldn't be saved or removed. No old page is removed until all
   the new ones are saved. Which page goes in which file, and which files are taken for old pages, is
   only tested.
+- **Saving a plan's book.** A run changes files only by making folders and saving at most one file,
+  after all its figures are chosen. It lists nothing, and doesn't succeed, unless that save did. Which
+  file that is, and that it's replaced whole, are only tested.
 
 ## What's only tested
 - Finding the regions and what lies inside them, against a flood fill.
@@ -115,7 +127,12 @@ cover runs that finish, and don't rule out a panic.
 - The SVG: that following a page's printed recipe draws its figure, that the figure fits the page,
   and that its regions pass both tests when they're measured on the saved page, for all three angles.
   The page rounds its corners to a micron, so that check allows 0.002 mm.
-- The command line, its defaults and exit codes, and the example above.
+- A plan's form, the order of its faults, its warnings and its headings. Its choices, ties included,
+  are compared with a plain reading of the rule, for small plans.
+- book.html: its cover, contents and texts, and that each figure has the same page as a loose one.
+- Printing, in Chromium alone: that each page takes one sheet of A4 or US Letter, and that the widest
+  texts stay on the page and clear of the figure. That test is skipped where there's no Chromium.
+- The command line, its defaults and exit codes, and the examples above.
 - Replacing pages, and leaving the folder's other files alone.
 - Two runs at once, and a full disk, a crash or a power cut while saving.
 
