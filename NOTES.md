@@ -52,6 +52,7 @@
 - A `best` prints the same progress lines as a search for loose pages. Warnings come once the book is
   saved, so a failed run names only its fault.
 - A plan's folder isn't made or tried until the book is ready. A book.html that's a link isn't saved
-  through, and the run exits with 3.
+  through, and the run exits with 3. A run that's killed as it saves may leave a hidden, unfinished
+  copy, which the next save removes.
 - The chapter and the page number are at the top of a page. A text that's too wide for its place is
   set in smaller type, and a control character in one prints as U+FFFD.
