@@ -1,6 +1,10 @@
 # Notes
 
 ## Open questions about the spec
+- **May the cover's figure be inside the book too?** No, by rule 3. The `cover` claims it first, so a
+  `best` passes over it, and a `draw` of it exits with 1 and names both lines.
+- **Is the cover held to the least width?** Yes, by rule 4, at the 120 mm that it prints at. One that's
+  too thin there exits with 1 before any `draw` is tried, even if it would do as a `draw`.
 - **Which steps grow?** A list of length n has the steps 1, 2, … n, as in a classic spirolateral.
   Only the turns are searched.
 - **Which angle is given?** The one that the turtle turns through, so 120 makes a triangle's corner.
@@ -9,32 +13,32 @@
   and rank low, so it takes a very long book to include one.
 - **What's richest?** The most regions times different region shapes. Regions have the same shape if
   one could be laid on the other, so a large and a small square are two shapes.
-- **How large does a figure print?** It's enlarged to fill a square of 180 mm, and its regions are
-  judged at that size. The least width is 5 mm, unless the teacher chooses another.
-- **What's a character in a plan's text?** One that a person sees, so a letter with its accents, or a
-  flag, is one. They're counted after extra spaces are dropped, which happens inside a text too.
-- **Is a chapter empty if its only line is wrong?** No. That line is reported, as a mistyped figure.
+- **How large does a figure print?** It's enlarged to fill a square of 180 mm, or 120 mm on the cover,
+  and its regions are judged at that size. The least width is 5 mm, unless the teacher chooses another.
 
 ## Rules that must always hold
 1. A walk is called closed exactly when repeating its list brings the turtle home.
 2. Following the recipe on a page draws the figure on that page.
-3. No figure is in the book twice, however it's turned, mirrored or started.
+3. No figure is in the book twice, however it's turned, mirrored or started. The cover's counts.
 4. Every region on every page passes two tests. Four times its area divided by its border is at least
    the least width, and a round dot that's 0.01 mm less than that width across fits somewhere in it.
+   The cover is a page too.
 5. In each search the richest figure comes first, and none that passes both tests is left out in favor
-   of a poorer one, unless a plan's `draw`, or a `best` above, has claimed it.
+   of a poorer one, unless a plan's `cover` or `draw`, or a `best` above, has claimed it.
 6. Every figure fits on its page, and a plan's texts stay on the page and clear of the figure.
 7. The earlier book is never removed before the new one is saved, and each page is saved whole. An
    interrupted save may leave pages from two books, and so a figure twice, until the command is run
    again. README.md has to say to do that before printing.
 8. Every page number in a plan's contents and listing is the sheet where that figure prints.
 9. book.html is replaced whole or not at all, and a plan touches nothing else in its folder.
+10. The cover takes one sheet, with the title, the figure and the name line clear of each other.
+11. A plan with no `cover` line makes exactly the book that it made before there was such a line.
 
 ## Other rules
 - Among figures that are the same or equally rich, the shorter list wins, and then left before right.
 - Every recipe that a search finds starts with a left turn, and the progress lines count only those
   lists. The rest are their mirror images.
-- A figure is turned on its lattice to where it prints largest.
+- A figure is turned on its lattice to where it prints largest, and the box around it is centered.
 - A step's printed length is rounded down to a whole micron, and regions are judged at that size.
 - Regions are measured to the middle of their lines, which are 0.6 mm thick.
 - The dot's center may be anywhere, on no grid. The dot may touch lines but not cross them, even one
@@ -47,6 +51,9 @@
 - If no figure can be colored, the earlier pages stay.
 - A plan is UTF-8, with or without a byte order mark, though its comments needn't be. A tab counts as
   a space, and a comment may be indented. A # later in a line is ordinary text.
+- A character in a plan's text is one that a person sees, so a letter with its accents, or a flag, is
+  one. They're counted after extra spaces are dropped, which happens inside a text too.
+- A chapter whose only line is wrong reports that line, and isn't called empty.
 - A plan's keywords are in lower case. Its numbers are plain digits, and fit in 64 bits as the
   command line's do.
 - A `best` prints the same progress lines as a search for loose pages. Warnings come once the book is
