@@ -2,21 +2,22 @@
 import ./dot
 import ./lattice { Lattice }
 import ./regions { Region, enclosed_by }
-import ./scale { Fit }
+import ./scale { Fit, Place }
 import ./shape { Shape, equal_when_congruent, is_congruent, sums_of }
 import ./walk { Walk }
 
 pub type Figure {
   pub readonly walk: Walk,
+  pub readonly place: Place,
   pub readonly shape: Shape,
   pub readonly fit: Fit,
   pub readonly regions: List<Region>,
   pub readonly shape_count: Int,  // how many different shapes the regions have
   pub readonly richness: Int,
 }
-  // The walk decides all the rest, so a claim about every Figure is about every closed walk.
+  // The walk and its place decide the rest, so a claim about every Figure covers every closed walk.
   claim @shape == Shape(@walk.lattice(), @walk.edges())
-  claim @fit == scale.best_fit(@walk.lattice(), @walk.corners())
+  claim @fit == scale.best_fit(@walk.lattice(), @walk.corners(), @place)
   claim @regions == enclosed_by(@walk).remaining()
   claim @shape_count == count_shapes(@walk.lattice(), @regions)
   claim @richness == @regions.size * @shape_count
@@ -50,8 +51,16 @@ pub spec fn Figure.nearly_takes_dot(self, microns: Int) -> Bool {
 }
 
 // Returns none if any region would print too small to color, or if the figure isn't rich enough.
-pub fn Figure.of(walk: Walk, min_width_mm: Int, richer_than: Int = 0) -> Figure? {
-  claim if result is some(figure) { figure.walk == walk and figure.richness > richer_than }
+pub fn Figure.of(
+  walk: Walk,
+  min_width_mm: Int,
+  richer_than: Int = 0,
+  place: Place = :own_page,
+) -> Figure? {
+  claim if result is some(figure) {
+    figure.walk == walk and figure.place == place and figure.richness > richer_than
+  }
+
   claim if result is some(figure) and min_width_mm >= 1 {
     figure.has_no_region_under(min_width_mm * 1000)
       and figure.nearly_takes_dot(min_width_mm * 1000 - 10)
@@ -62,6 +71,7 @@ pub fn Figure.of(walk: Walk, min_width_mm: Int, richer_than: Int = 0) -> Figure?
   claim if result is none and min_width_mm >= 0 {
     every figure: Figure {
       if figure.walk == walk
+          and figure.place == place
           and figure.has_no_region_under(min_width_mm * 1001)
           and figure.takes_dot(min_width_mm * 1000 - 10) {
         figure.richness <= richer_than
@@ -70,7 +80,7 @@ pub fn Figure.of(walk: Walk, min_width_mm: Int, richer_than: Int = 0) -> Figure?
   }
 
   lattice = walk.lattice()
-  fit = scale.best_fit(lattice, walk.corners())
+  fit = scale.best_fit(lattice, walk.corners(), place)
   var regions = List<Region>()
   for region in enclosed_by(walk) {
     if not scale.can_color(region, lattice, fit, min_width_mm) { return none }
@@ -86,7 +96,7 @@ pub fn Figure.of(walk: Walk, min_width_mm: Int, richer_than: Int = 0) -> Figure?
 
   // Trying the dot comes last, since few figures get this far.
   if not regions.all(region => dot.fits_in(region, lattice, fit, min_width_mm)) { return none }
-  Figure { walk, shape: Shape(lattice, walk.edges()), fit, regions, shape_count, richness }
+  Figure { walk, place, shape: Shape(lattice, walk.edges()), fit, regions, shape_count, richness }
 }
 
 fn count_shapes(lattice: Lattice, regions: [Region]) -> Int {

@@ -29,6 +29,15 @@ test "room for the dot isn't enough, if a region is mostly thin arms" {
   expect Figure.of(walk, 97) is none
 }
 
+test "a cover has to pass both tests at its own, smaller size" {
+  // The dot sets the limit for LLRL, and thin arms do for LRLLR.
+  (letters, widest_mm) = each(("L", 120), ("LLRL", 20), ("LRLLR", 64))
+  walk = walk_of(:quarter, letters)
+  expect Figure.of(walk, widest_mm, place: :cover) is not none
+  expect Figure.of(walk, widest_mm + 1, place: :cover) is none
+  expect Figure.of(walk, widest_mm + 1) is not none
+}
+
 test "a figure is refused exactly when it's not rich enough" (angle: Angle, turns: ShortList) {
   walk = Recipe { angle, turns }.closed_walk() else return
   figure = Figure.of(walk, 0) else panic("every closed walk encloses something")

@@ -2,13 +2,13 @@
 import markup
 import ./figure { Figure }
 import ./lattice { Span }
-import ./scale { frame_mm, microns_per_mm, million }
+import ./scale { Place, microns_per_mm, million }
 import ./walk { Angle, Recipe }
 
 // A square on the page, given by its center.
 data Frame { x: F64, y: F64, side: F64 }
 
-const main_frame = Frame { x: 105.0, y: 120.0, side: F64(frame_mm) }
+const main_frame = Frame { x: 105.0, y: 120.0, side: F64(Place.own_page.frame_mm) }
 const guide_frame = Frame { x: 38.0, y: 242.0, side: 46.0 }
 
 pub fn render(figure: Figure, number: Int) -> Text {
@@ -95,7 +95,7 @@ fn placed(figure: Figure, frame: Frame) -> List<(F64, F64)> {
   points = scale.on_paper(figure.walk.lattice(), figure.walk.corners(), figure.fit.heading)
   middle_x = middle(Span.over(points, point => point.x))
   middle_y = middle(Span.over(points, point => point.y))
-  zoom = step_mm(figure) / F64(million) * frame.side / F64(frame_mm)
+  zoom = step_mm(figure) / F64(million) * frame.side / F64(figure.place.frame_mm)
   points.map(
     point => (
       frame.x + (F64(point.x) - middle_x) * zoom,

@@ -5,7 +5,12 @@ import ./lattice { Heading, Lattice, Point, Span }
 import ./regions { Region }
 
 pub const microns_per_mm = 1000
-pub const frame_mm = 180  // the side of the square that a figure is enlarged to fill
+
+// Where a figure prints, and the side of the square that it's enlarged to fill there.
+pub table Place | frame_mm: Int {
+  own_page      | 180
+  cover         | 120
+}
 
 pub const million = 1_000_000
 const row_height = 866_025  // half the square root of 3, in millionths
@@ -25,44 +30,46 @@ pub fn on_paper(lattice: Lattice, corners: [Point], heading: Heading) -> List<Po
 pub data Fit { heading: Heading, step_microns: Int }
 
 // Turns the figure to where it prints largest, so its size doesn't depend on how it was drawn.
-pub fn best_fit(lattice: Lattice, corners: [Point]) -> Fit {
+pub fn best_fit(lattice: Lattice, corners: [Point], place: Place = :own_page) -> Fit {
   claim result.heading < lattice.headings
-  claim fits_frame(lattice, corners, result.heading, result.step_microns)
+  claim fits_frame(lattice, corners, place, result.heading, result.step_microns)
 
   // It would fit no larger at any heading. The other half of them are these upside down.
   claim every heading in 0..lattice.headings / 2 {
-    not fits_frame(lattice, corners, heading, result.step_microns + 1)
+    not fits_frame(lattice, corners, place, heading, result.step_microns + 1)
   }
 
-  fits = List.filled_by(lattice.headings / 2, heading => fit_at(lattice, corners, heading))
+  fits = List.filled_by(lattice.headings / 2, heading => fit_at(lattice, corners, place, heading))
   fits.max_by(fit => fit.step_microns) else panic("a lattice has headings")
 }
 
-fn fit_at(lattice: Lattice, corners: [Point], heading: Heading) -> Fit {
+fn fit_at(lattice: Lattice, corners: [Point], place: Place, heading: Heading) -> Fit {
   claim result.heading == heading and result.step_microns >= 0
   claim every microns: Int {
     if microns >= 0 {
-      fits_frame(lattice, corners, heading, microns) == (microns <= result.step_microns)
+      fits_frame(lattice, corners, place, heading, microns) == (microns <= result.step_microns)
     }
   }
 
   points = on_paper(lattice, corners, heading)
   width = Span.over(points, point => point.x).length()
   height = Span.over(points, point => point.y).length()
-  Fit { heading, step_microns: frame_mm * microns_per_mm * million / max(width, height) }
+  Fit { heading, step_microns: place.frame_mm * microns_per_mm * million / max(width, height) }
 }
 
-// No two corners print more than 180 mm apart, across the page or down it.
+// No two corners print more than 180 mm apart, or 120 mm on the cover, across the page or down it.
 pub spec fn fits_frame(
   lattice: Lattice,
   corners: [Point],
+  place: Place,
   heading: Heading,
   step_microns: Int,
 ) -> Bool {
   points = on_paper(lattice, corners, heading)
+  side_microns = if place is :cover { 120_000 } else { 180_000 }
   every a in points {
     every b in points {
-      max(a.x - b.x, a.y - b.y) * step_microns <= 180_000 * million
+      max(a.x - b.x, a.y - b.y) * step_microns <= side_microns * million
     }
   }
 }

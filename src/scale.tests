@@ -14,6 +14,11 @@ test "a figure's longer side fills the frame" {
   expect best_fit(:triangular, walk_of(:sixth, "L").corners()).step_microns == 90_000
 }
 
+test "the cover's frame is 120 mm, and its step is rounded down too" {
+  expect best_fit(:square, walk_of(:quarter, "LL").corners(), :cover).step_microns == 60_000
+  expect best_fit(:square, walk_of(:quarter, "LRRRR").corners(), :cover).step_microns == 17_142
+}
+
 test "a square can be colored from exactly the least width" {
   square = only_region(:quarter, "L")
   expect can_color(square, :square, step_of(4000), 4)
