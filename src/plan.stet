@@ -7,7 +7,9 @@ const max_characters = 40
 const max_turns = 24
 
 // Every chapter has an entry, so the entries tell what the chapters are.
-pub data Plan { title: Text, entries: List<Entry> }
+pub data Plan { title: Text, cover: Cover? = none, entries: List<Entry> }
+
+pub data Cover { line: Int, recipe: Recipe }
 
 // A `draw` or a `best`. Lines are counted from 1.
 pub data Entry { line: Int, chapter: Chapter, wish: Wish }
@@ -21,13 +23,16 @@ pub data Best { count: PageCount, angle: Angle, max_length: Int }
 
 pub table Mistake | reason: LogLine {
   not_utf8        | "this isn't UTF-8 text"
-  unknown_word    | "a line must start with title, chapter, draw or best"
+  unknown_word    | "a line must start with title, cover, chapter, draw or best"
   no_title        | "the plan must start with its title"
   second_title    | "the plan already has a title"
+  second_cover    | "the plan already has a cover"
+  late_cover      | "the cover must come before the first chapter"
   no_chapter      | "the plan has no chapter"
   empty_chapter   | "this chapter has no figure"
   outside_chapter | "a figure must be in a chapter"
   text_length     | "a title or a name must have 1 to 40 characters"
+  cover_form      | "expected cover ANGLE TURNS"
   draw_form       | "expected draw ANGLE TURNS [NAME]"
   best_form       | "expected best COUNT ANGLE MAX_LENGTH"
   angle           | "ANGLE must be 60, 90 or 120"
@@ -48,14 +53,19 @@ pub fn parse(file: [u8]) -> Plan {
 
   reader.end_chapter()
   if reader.title is some(title) and reader.chapter is not none {
-    return Plan { title, entries: reader.entries }
+    return Plan { title, cover: reader.cover, entries: reader.entries }
   }
 
   fail Malformed { line: none, mistake: :no_chapter }
 }
 
 // The plan so far.
-data Reader { title: Text? = none, chapter: Chapter? = none, entries: List<Entry> = [] }
+data Reader {
+  title: Text? = none,
+  cover: Cover? = none,
+  chapter: Chapter? = none,
+  entries: List<Entry> = [],
+}
 
 fn Reader.add(edit self, line: Int, bytes: [u8]) {
   // An empty chapter is further up than any mistake in the line that ends it.
@@ -68,6 +78,9 @@ fn Reader.add(edit self, line: Int, bytes: [u8]) {
   match keyword {
     "title" if @title is not none => fail Mistake.second_title
     "title" => @title = text_of(rest)
+    "cover" if @cover is not none => fail Mistake.second_cover
+    "cover" if @chapter is not none => fail Mistake.late_cover
+    "cover" => @cover = cover_of(line, rest)
     "chapter" => @chapter = Chapter { line, title: text_of(rest) }
     "draw" | "best" => {
       chapter = @chapter else fail Mistake.outside_chapter
@@ -82,6 +95,11 @@ fn Reader.end_chapter(self) {
   if @chapter is some(chapter) and @entries.last()?.chapter != chapter {
     fail Malformed { line: chapter.line, mistake: :empty_chapter }
   }
+}
+
+fn cover_of(line: Int, words: [Str]) -> Cover {
+  [degrees, letters] = words else fail Mistake.cover_form
+  Cover { line, recipe: Recipe { angle: angle_of(degrees), turns: turns_of(letters) } }
 }
 
 fn draw_of(words: [Str]) -> Draw {

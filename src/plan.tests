@@ -27,6 +27,13 @@ test "a plan has its title, and its entries in order" {
     }
 }
 
+test "a cover has its line and its recipe, and isn't an entry" {
+  expect parse("title T\n\n cover  120 RLRR\r\nchapter A\ndraw 90 L") == Plan {
+    ..parse("title T\n\n\nchapter A\ndraw 90 L"),
+    cover: Cover { line: 3, recipe: recipe_of(:third, "RLRR") },
+  }
+}
+
 test "blank lines, comments, extra spaces and Windows' habits change only the line numbers" {
   expect parse("\u{feff}# A\r\n title  a \t b \r\n \r\nchapter C\r\n  #\r\nbest  1  90  2 \r\n")
     == parse("\ntitle a b\n\nchapter C\n\nbest 1 90 2")
@@ -47,10 +54,37 @@ test "a mistake in the plan's outline names its line" {
   expect mistake_in(each("", "# to do\n", "title T\n")) == (none, :no_chapter)
 }
 
+test "a cover comes at most once, between the title and the first chapter" {
+  expect mistake_in("cover 60 L\ntitle T\nchapter A\ndraw 90 L") == (1, :no_title)
+  expect mistake_in("title T\ncover 60 L\ncover 120 L\nchapter A\ndraw 90 L") == (3, :second_cover)
+  expect mistake_in("title T\nchapter A\ndraw 90 L\ncover 60 L") == (4, :late_cover)
+  expect mistake_in("title T\ncover 60 L\ndraw 90 L") == (3, :outside_chapter)
+  expect mistake_in("title T\ncover 60 L\nchapter A") == (3, :empty_chapter)
+  expect mistake_in("title T\ncover 60 L") == (none, :no_chapter)
+}
+
+test "a cover is written as a draw is, but with no name" {
+  cases: List<(Str, Mistake)> = [
+    ("cover", :cover_form),
+    ("cover 90", :cover_form),
+    ("cover 90 L Square", :cover_form),
+    ("cover 45 L", :angle),
+    ("cover 90 lr", :turns),
+    ("cover 90 LLLLLLLLLLLLLLLLLLLLLLLLL", :turns),
+  ]
+
+  for (line, mistake) in cases {
+    expect mistake_in("title T\n{line}\nchapter A\ndraw 60 L") == (2, mistake)
+  }
+
+  expect mistake_in("title T\ncover 90 {"L".repeat(24)}\nchapter A\ndraw 60 L") is none
+}
+
 test "a wrong line is reported, and not the chapter that it leaves empty" {
   cases: List<(Str, Mistake)> = [
     ("Draw 90 L", :unknown_word),
     ("chapters B", :unknown_word),
+    ("cover 90 L", :late_cover),
     ("draw 90", :draw_form),
     ("draw 45 L", :angle),
     ("draw 90 lr", :turns),
@@ -92,7 +126,8 @@ test "a text has 1 to 40 characters, as a person counts them" {
 }
 
 test "no file makes it panic" (rest: List<u8>) {
-  start = each("", "title ", "title T\nchapter A\n", "title T\nchapter A\ndraw 90 ")
+  start =
+    each("", "title ", "title T\ncover ", "title T\nchapter A\n", "title T\nchapter A\ndraw 90 ")
   if mistake_in(concat([start, rest])) is some((some(line), _)) {
     expect 1 <= line <= 3 + rest.count(byte => byte == '\n')
   }
