@@ -1,59 +1,78 @@
-// Chooses the figures for each entry of a plan, so that none is in the book twice.
+// Chooses the figures for a plan's cover and entries, so that none is in the book twice.
 part choice_proof
 
 import ./figure { Drawing, Figure }
-import ./plan { Best, Entry }
+import ./plan { Best, Cover, Entry, Plan }
+import ./scale { Place }
 import ./search { Request, Tally }
 import ./walk { Recipe }
 
+// There's a choice for each entry, in the plan's order.
+pub data Selection { cover: Figure? = none, choices: List<Choice> }
+
 pub data Choice { entry: Entry, figures: List<Figure> }
 
-// An entry that can't have a figure.
+// A cover or an entry that can't have a figure.
 pub data Unmet { line: Int, obstacle: Obstacle }
 
-pub type Obstacle = never_closes | too_thin | repeats(earlier_line: Int) | nothing_found
+pub type Obstacle = never_closes | too_thin(Place) | repeats(earlier_line: Int) | nothing_found
 
 pub fn Obstacle.reason(self) -> LogLine {
   match self {
     :never_closes => "this walk never closes"
-    :too_thin => "this figure has a region that's narrower than --min-width"
+    :too_thin(:own_page) => "this figure has a region that's narrower than --min-width"
+    :too_thin(:cover) =>
+      "at the cover's size, this figure has a region that's narrower than --min-width"
     :repeats(earlier_line) => "this is the same figure as line {earlier_line}"
     :nothing_found => "every figure of this search is already in the book, or too thin to color"
   }
 }
 
-// Returns a choice for each entry, in the plan's order.
-pub fn choose(entries: [Entry], min_width_mm: Int, after_each_length: fn(Tally)) -> List<Choice> {
+// The cover claims its figure first, then each `draw`, and then each `best`.
+pub fn choose(plan: Plan, min_width_mm: Int, after_each_length: fn(Tally)) -> Selection {
   require min_width_mm >= 1
-  claim if succeeds { follows(result, entries) and has_no_repeats(result) }
   claim if succeeds {
-    every index in 0..result.size { is_met(result, index, min_width_mm) }
+    follows(result.choices, plan.entries) and has_no_repeats(result)
   }
 
-  var choices = entries.map(entry => Choice { entry, figures: [] }), taken = List<Drawing>()
-  for index, entry in entries {
-    invariant every at, chosen in choices {
+  claim if succeeds { is_cover_met(result.cover, plan.cover, min_width_mm) }
+  claim if succeeds {
+    every index in 0..result.choices.size { is_met(result, index, min_width_mm) }
+  }
+
+  var selection = Selection { choices: plan.entries.map(entry => Choice { entry, figures: [] }) }
+  var taken = List<Drawing>()
+  if plan.cover is some(cover) {
+    figure = drawn(cover.recipe, :cover, cover.line, min_width_mm)
+    taken.push(figure.drawing())
+    selection.cover = figure
+  }
+
+  for index, entry in plan.entries {
+    invariant every at, chosen in selection.choices {
       if at < index and chosen.entry.wish is :draw(_) {
-        is_met(choices, at, min_width_mm)
+        is_met(selection, at, min_width_mm)
       } else {
         chosen.figures.is_empty()
       }
     }
 
     :draw(draw) = entry.wish else continue
-    figure = drawn(draw.recipe, entry.line, min_width_mm)
+    figure = drawn(draw.recipe, :own_page, entry.line, min_width_mm)
     if taken.has(figure.drawing()) {
-      fail Unmet { line: entry.line, obstacle: :repeats(line_with(figure.drawing(), choices)) }
+      earlier_line = line_with(figure.drawing(), plan, selection)
+      fail Unmet { line: entry.line, obstacle: :repeats(earlier_line) }
     }
 
-    give(edit choices, edit taken, index, [figure])
+    give(edit selection, edit taken, index, [figure])
   }
 
-  for index, entry in entries {
-    invariant follows(choices, entries) and has_no_repeats(choices) and lists(taken, choices)
-    invariant every at, chosen in choices {
+  for index, entry in plan.entries {
+    invariant follows(selection.choices, plan.entries)
+    invariant has_no_repeats(selection) and lists(taken, selection)
+    invariant every at, chosen in selection.choices {
       if at < index or chosen.entry.wish is :draw(_) {
-        is_met(choices, at, min_width_mm)
+        is_met(selection, at, min_width_mm)
       } else {
         chosen.figures.is_empty()
       }
@@ -62,25 +81,28 @@ pub fn choose(entries: [Entry], min_width_mm: Int, after_each_length: fn(Tally))
     :best(best) = entry.wish else continue
     figures = richest(best, min_width_mm, taken, after_each_length)
     if figures.is_empty() { fail Unmet { line: entry.line, obstacle: :nothing_found } }
-    give(edit choices, edit taken, index, figures)
+    give(edit selection, edit taken, index, figures)
   }
 
-  choices
+  selection
 }
 
-fn drawn(recipe: Recipe, line: Int, min_width_mm: Int) -> Figure {
+fn drawn(recipe: Recipe, place: Place, line: Int, min_width_mm: Int) -> Figure {
   proved require min_width_mm >= 1
   claim if succeeds {
-    result.walk.recipe == recipe and can_color(result, min_width_mm)
+    result.walk.recipe == recipe and can_color(result, place, min_width_mm)
   }
 
   walk = recipe.closed_walk() else fail Unmet { line, obstacle: :never_closes }
-  Figure.of(walk, min_width_mm) else fail Unmet { line, obstacle: :too_thin }
+  Figure.of(walk, min_width_mm, place: place) else fail Unmet { line, obstacle: :too_thin(place) }
 }
 
-fn line_with(drawing: Drawing, choices: [Choice]) -> Int {
-  owner = choices.first_where(choice => choice.figures.any(figure => figure.drawing() == drawing))
-    else panic("only what's chosen is taken")
+fn line_with(drawing: Drawing, plan: Plan, selection: Selection) -> Int {
+  if plan.cover is some(cover) and selection.cover?.drawing() == drawing { return cover.line }
+
+  owner = selection.choices.first_where(
+    choice => choice.figures.any(figure => figure.drawing() == drawing)
+  ) else panic("only what's chosen is taken")
 
   owner.entry.line
 }
@@ -108,20 +130,22 @@ fn richest(
 
 // Gives the entry at this index its figures, which no other entry may then have.
 fn give(
-  edit choices: List<Choice>,
+  edit selection: Selection,
   edit taken: List<Drawing>,
   index: Int,
   take figures: List<Figure>,
 ) {
-  proved require 0 <= index < choices.size, choices[index].figures.is_empty()
-  proved require has_no_repeats(choices), lists(taken, choices), are_new(figures, taken)
-  claim has_no_repeats(choices) and lists(taken, choices)
-  claim choices.size == (old choices).size
-  claim every at, chosen in choices {
-    chosen.entry == (old choices)[at].entry
-      and chosen.figures == if at == index { old figures } else { (old choices)[at].figures }
+  proved require 0 <= index < selection.choices.size, selection.choices[index].figures.is_empty()
+  proved require has_no_repeats(selection), lists(taken, selection), are_new(figures, taken)
+  claim has_no_repeats(selection) and lists(taken, selection)
+  claim selection.cover == old selection.cover
+  claim selection.choices.size == (old selection.choices).size
+  claim every at, chosen in selection.choices {
+    earlier = (old selection.choices)[at]
+    chosen.entry == earlier.entry
+      and chosen.figures == if at == index { old figures } else { earlier.figures }
   }
 
   taken += figures.map(figure => figure.drawing())
-  choices[index].figures = figures
+  selection.choices[index].figures = figures
 }

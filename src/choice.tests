@@ -4,10 +4,11 @@ import ./samples { ShortList, recipe_of }
 import ./scale
 import ./walk { Angle }
 
-// The first of the lines is the plan's third.
-fn chosen(lines: Str, min_width_mm: Int = 5) -> List<List<Recipe>> {
-  choices = choose(plan.parse("title T\nchapter A\n{lines}").entries, min_width_mm, _ => {})
-  choices.map(choice => choice.figures.map(figure => figure.walk.recipe))
+// The first of the lines is the plan's third, or its fourth if there's a cover.
+fn chosen(lines: Str, min_width_mm: Int = 5, cover: Str? = none) -> List<List<Recipe>> {
+  cover_line = if cover is some(recipe) { "cover {recipe}\n" } else { "" }
+  selection = choose(plan.parse("title T\n{cover_line}chapter A\n{lines}"), min_width_mm, _ => {})
+  selection.choices.map(choice => choice.figures.map(figure => figure.walk.recipe))
 }
 
 fn squares(lists: [Str]) -> List<Recipe> { lists.map(letters => recipe_of(:quarter, letters)) }
@@ -26,7 +27,11 @@ test "a best that runs short takes what there is" {
 
 test "the first draw that can't be had is reported" {
   expect chosen("draw 90 LR\ndraw 90 LLRL", 31) fails Unmet { line: 3, obstacle: :never_closes }
-  expect chosen("draw 90 LLRL\ndraw 90 LR", 31) fails Unmet { line: 3, obstacle: :too_thin }
+  expect chosen("draw 90 LLRL\ndraw 90 LR", 31) fails Unmet {
+    line: 3,
+    obstacle: :too_thin(:own_page),
+  }
+
   expect chosen("draw 90 LLRL", 30) == [squares(["LLRL"])]
   expect chosen("draw 90 L\ndraw 120 LLRRL\ndraw 60 L\ndraw 120 RLLLR\ndraw 90 LR") fails Unmet {
     line: 6,
@@ -35,14 +40,37 @@ test "the first draw that can't be had is reported" {
 }
 
 test "the draws are checked before any search" {
-  entries = plan.parse("title T\nchapter A\nbest 1 90 1\ndraw 90 L\ndraw 90 R").entries
-  expect choose(entries, 5, _ => panic("a search began")) fails Unmet { line: 5, .. }
+  parsed = plan.parse("title T\nchapter A\nbest 1 90 1\ndraw 90 L\ndraw 90 R")
+  expect choose(parsed, 5, _ => panic("a search began")) fails Unmet { line: 5, .. }
 }
 
 test "a best that finds nothing is reported" {
   expect chosen("best 1 90 1\ndraw 90 R") fails Unmet { line: 3, obstacle: :nothing_found }
   expect chosen("best 1 90 1\nbest 1 90 1") fails Unmet { line: 4, obstacle: :nothing_found }
   expect chosen("best 1 90 3", 181) fails Unmet { line: 3, obstacle: :nothing_found }
+}
+
+test "a best passes over the cover's figure, even mirrored" {
+  expect chosen("best 2 90 5", cover: each("90 LLRRL", "90 RRLLR")) == [squares(["LLLLR", "LRRRR"])]
+  expect chosen("best 1 90 1", cover: "90 R") fails Unmet { line: 4, obstacle: :nothing_found }
+}
+
+test "a draw can't repeat the cover's figure, however it's walked" {
+  expect chosen(
+    "draw 90 L\ndraw 120 {each("LLRRL", "RRLLR", "RLLLR")}",
+    cover: "120 LLRRL",
+  ) fails Unmet { line: 5, obstacle: :repeats(2) }
+
+  expect chosen("draw 90 L\ndraw 90 R", cover: "60 L") fails Unmet {
+    line: 5,
+    obstacle: :repeats(4),
+  }
+}
+
+test "the cover is checked at its own size, before any draw" {
+  expect chosen("draw 90 LR", cover: "90 LR") fails Unmet { line: 2, obstacle: :never_closes }
+  expect chosen("draw 90 LR", 21, "90 LLRL") fails Unmet { line: 2, obstacle: :too_thin(:cover) }
+  expect chosen("draw 90 LR", 20, "90 LLRL") fails Unmet { line: 4, obstacle: :never_closes }
 }
 
 // Tells figures apart with a ruler, whatever their angles.
@@ -53,8 +81,14 @@ fn measured(figure: Figure) -> Map<Int, Int> {
 
 // The ticket's rule, with a whole ranking for each `best`. Returns the line that fails, if one
 // does.
-fn plain_choice(entries: [Entry]) -> (List<List<Figure>>, Int?) {
+fn plain_choice(cover: Cover?, entries: [Entry]) -> (List<List<Figure>>, Int?) {
   var figures = entries.map(_ => List<Figure>()), seen = List<Map<Int, Int>>()
+  if cover is some(Cover { line, recipe }) {
+    walk = recipe.closed_walk() else return ([], line)
+    figure = Figure.of(walk, 5, place: :cover) else return ([], line)
+    seen.push(measured(figure))
+  }
+
   for is_draws_turn in [true, false] {
     for index, entry in entries {
       if (entry.wish is :draw(_)) != is_draws_turn { continue }
@@ -81,10 +115,19 @@ fn plain_choice(entries: [Entry]) -> (List<List<Figure>>, Int?) {
 
 type Few = Int where 1 <= it <= 5
 data SmallWish { is_draw: Bool, angle: Angle, turns: ShortList, count: Few, length: Few }
+data SmallCover { angle: Angle, turns: ShortList, length: Few }
 type SmallPlan = List<SmallWish> where it.size <= 6
 
-test "the choices are those of a plain reading of the rule" (wishes: SmallPlan) {
+test "the choices are those of a plain reading of the rule" (
+  wishes: SmallPlan,
+  front: SmallCover?,
+) {
   set_time_limit(120s)
+  cover = front.map(small => Cover {
+    line: 1,
+    recipe: Recipe { angle: small.angle, turns: small.turns.first_items(small.length) },
+  })
+
   var entries = List<Entry>()
   for SmallWish { is_draw, angle, turns, count, length } in wishes {
     wish: Wish = if is_draw {
@@ -96,11 +139,12 @@ test "the choices are those of a plain reading of the rule" (wishes: SmallPlan) 
     entries.push(Entry { line: entries.size + 3, chapter: Chapter { line: 2, title: "A" }, wish })
   }
 
-  choices = choose(entries, 5, _ => {}) catch e {
-    expect plain_choice(entries).1 == e.line
+  selection = choose(Plan { title: "T", cover, entries }, 5, _ => {}) catch e {
+    expect plain_choice(cover, entries).1 == e.line
     return
   }
 
-  expect choices.map(choice => choice.entry) == entries
-  expect plain_choice(entries) == (choices.map(choice => choice.figures), none)
+  expect selection.cover?.walk.recipe == cover?.recipe
+  expect selection.choices.map(choice => choice.entry) == entries
+  expect plain_choice(cover, entries) == (selection.choices.map(choice => choice.figures), none)
 }

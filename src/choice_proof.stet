@@ -5,8 +5,15 @@ spec fn follows(choices: [Choice], entries: [Entry]) -> Bool {
   choices.size == entries.size and every at, chosen in choices { chosen.entry == entries[at] }
 }
 
+// No figure is there twice, whether on the cover or inside.
+pub spec fn has_no_repeats(selection: Selection) -> Bool {
+  has_no_repeats_inside(selection.choices) and every chosen in selection.choices {
+    every figure in chosen.figures { not is_on_cover(selection, figure.drawing()) }
+  }
+}
+
 // No figure is there twice, within one choice or across two.
-pub spec fn has_no_repeats(choices: [Choice]) -> Bool {
+spec fn has_no_repeats_inside(choices: [Choice]) -> Bool {
   (every chosen in choices { all_differ(chosen.figures) }) and every later in 0..choices.size {
     every earlier in 0..later {
       every figure in choices[later].figures {
@@ -16,25 +23,34 @@ pub spec fn has_no_repeats(choices: [Choice]) -> Bool {
   }
 }
 
+// The cover has a figure exactly when the plan asks for one, and it's that recipe's.
+pub spec fn is_cover_met(chosen: Figure?, wanted: Cover?, min_width_mm: Int) -> Bool {
+  cover = wanted else return chosen is none
+  chosen is some(figure)
+    and figure.walk.recipe == cover.recipe
+    and can_color(figure, :cover, min_width_mm)
+}
+
 // The entry at this index got what it asked for.
-pub spec fn is_met(choices: [Choice], index: Int, min_width_mm: Int) -> Bool {
-  Choice { entry, figures } = choices.get(index) else return false
+pub spec fn is_met(selection: Selection, index: Int, min_width_mm: Int) -> Bool {
+  Choice { entry, figures } = selection.choices.get(index) else return false
   match entry.wish {
     :draw(draw) => figures.size == 1
       and figures[0].walk.recipe == draw.recipe
-      and can_color(figures[0], min_width_mm)
+      and can_color(figures[0], :own_page, min_width_mm)
     :best(best) => not figures.is_empty()
       and is_ranking(figures, best, min_width_mm)
       and every figure: Figure {
         if is_candidate(figure, best, min_width_mm) {
-          is_claimed(choices, index, figure.drawing()) or outranks(figures, best, figure)
+          is_claimed(selection, index, figure.drawing()) or outranks(figures, best, figure)
         }
       }
   }
 }
 
-spec fn can_color(figure: Figure, min_width_mm: Int) -> Bool {
-  figure.has_no_region_under(min_width_mm * 1000)
+spec fn can_color(figure: Figure, place: Place, min_width_mm: Int) -> Bool {
+  figure.place == place
+    and figure.has_no_region_under(min_width_mm * 1000)
     and figure.nearly_takes_dot(min_width_mm * 1000 - 10)
 }
 
@@ -48,7 +64,7 @@ spec fn is_in_search(recipe: Recipe, best: Best) -> Bool {
 spec fn is_ranking(figures: [Figure], best: Best, min_width_mm: Int) -> Bool {
   figures.size <= best.count
     and (every figure in figures {
-      is_in_search(figure.walk.recipe, best) and can_color(figure, min_width_mm)
+      is_in_search(figure.walk.recipe, best) and can_color(figure, :own_page, min_width_mm)
     })
     and every later in 0..figures.size {
       every earlier in 0..later { figures[earlier].richness >= figures[later].richness }
@@ -58,14 +74,16 @@ spec fn is_ranking(figures: [Figure], best: Best, min_width_mm: Int) -> Bool {
 // A figure that the search has to consider. As for loose pages, that takes a thousandth to spare.
 spec fn is_candidate(figure: Figure, best: Best, min_width_mm: Int) -> Bool {
   is_in_search(figure.walk.recipe, best)
+    and figure.place is :own_page
     and figure.richness > 0
     and figure.has_no_region_under(min_width_mm * 1001)
     and figure.takes_dot(min_width_mm * 1000 - 10)
 }
 
-// A `draw` anywhere has the drawing, or the entry at this index does, or one above it.
-spec fn is_claimed(choices: [Choice], index: Int, drawing: Drawing) -> Bool {
-  any at in 0..choices.size {
+// The cover or a `draw` anywhere has the drawing, or the entry at this index does, or one above it.
+spec fn is_claimed(selection: Selection, index: Int, drawing: Drawing) -> Bool {
+  choices = selection.choices
+  is_on_cover(selection, drawing) or any at in 0..choices.size {
     (at <= index or choices[at].entry.wish is :draw(_)) and holds(choices[at].figures, drawing)
   }
 }
@@ -75,6 +93,10 @@ spec fn outranks(figures: [Figure], best: Best, figure: Figure) -> Bool {
   figures.size == best.count and any twin: Figure {
     twin.drawing() == figure.drawing() and every kept in figures { kept.richness >= twin.richness }
   }
+}
+
+spec fn is_on_cover(selection: Selection, drawing: Drawing) -> Bool {
+  selection.cover is some(figure) and figure.drawing() == drawing
 }
 
 spec fn holds(figures: [Figure], drawing: Drawing) -> Bool {
@@ -91,8 +113,10 @@ spec fn are_new(figures: [Figure], taken: [Drawing]) -> Bool {
   all_differ(figures) and every figure in figures { not taken.has(figure.drawing()) }
 }
 
-spec fn lists(taken: [Drawing], choices: [Choice]) -> Bool {
+spec fn lists(taken: [Drawing], selection: Selection) -> Bool {
   every drawing: Drawing {
-    taken.has(drawing) == any chosen in choices { holds(chosen.figures, drawing) }
+    taken.has(drawing)
+      == (is_on_cover(selection, drawing)
+        or any chosen in selection.choices { holds(chosen.figures, drawing) })
   }
 }

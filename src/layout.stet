@@ -1,5 +1,5 @@
 // Decides what goes on each sheet of a planned book, and so what the page numbers are.
-import ./choice { Choice }
+import ./choice { Choice, Selection }
 import ./figure { Figure }
 import ./plan { Chapter }
 
@@ -15,17 +15,21 @@ pub type Sheet = cover | contents(List<Reference>) | plate(index: Int)
 
 pub type Layout {
   pub readonly title: Text,
+  pub readonly cover: Figure?,
   pub readonly plates: List<Plate>,
   contents: List<Reference>,
 }
   claim lists_all(@contents, @plates)
 
-pub fn Layout.new(title: Str, take choices: List<Choice>) -> Layout {
-  claim result.plates.map(plate => plate.figure) == (old choices).flat_map(chosen => chosen.figures)
+pub fn Layout.new(title: Str, take selection: Selection) -> Layout {
+  claim result.cover == old selection.cover
+  claim result.plates.map(plate => plate.figure)
+    == (old selection.choices).flat_map(chosen => chosen.figures)
 
+  Selection { cover, choices } = take selection
   plates = plates_of(choices)
   contents = contents_of(plates)
-  Layout { title, plates, contents }
+  Layout { title, cover, plates, contents }
 }
 
 // Pages are counted from 1, which is the cover.

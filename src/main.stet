@@ -111,7 +111,12 @@ fn run_plan(file: Path, out: Path, min_width_mm: Positive) -> u8 {
   claim before save_document(_, saved) { Layout.new returned saved }
   claim before Layout.new(_, chosen) {
     choice.has_no_repeats(chosen)
-      and every index in 0..chosen.size { choice.is_met(chosen, index, min_width_mm) }
+      and every index in 0..chosen.choices.size { choice.is_met(chosen, index, min_width_mm) }
+  }
+
+  claim before Layout.new(_, chosen) {
+    last plan.parse returned wanted
+      and choice.is_cover_met(chosen.cover, wanted.cover, min_width_mm)
   }
 
   // Only a book that was saved is listed, and a run succeeds exactly when its book was saved.
@@ -124,12 +129,12 @@ fn run_plan(file: Path, out: Path, min_width_mm: Positive) -> u8 {
     return io.report(2, "rosettes: line {line}: {e.mistake.reason}")
   }
 
-  choices = choice.choose(parsed.entries, min_width_mm, show_progress) catch e {
+  selection = choice.choose(parsed, min_width_mm, show_progress) catch e {
     return io.report(1, "rosettes: line {e.line}: {e.obstacle.reason()}")
   }
 
-  warnings = choices.filter_map(shortfall)
-  layout = Layout(parsed.title, choices)
+  warnings = selection.choices.filter_map(shortfall)
+  layout = Layout(parsed.title, selection)
   save_document(out, layout) catch e { return io.report(3, "rosettes: {e}") }
 
   for warning in warnings { io.print_error(warning) }

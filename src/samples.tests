@@ -25,5 +25,5 @@ pub fn figure_of(angle: Angle, letters: Str) -> Figure {
 
 pub fn layout_of(plan_text: Str) -> Layout {
   parsed = plan.parse(plan_text)
-  Layout(parsed.title, choice.choose(parsed.entries, 5, _ => {}))
+  Layout(parsed.title, choice.choose(parsed, 5, _ => {}))
 }
