@@ -1,5 +1,6 @@
 // Writes a planned book as one HTML file, with an SVG page for each sheet. Units are mm.
 import markup
+import ./figure { Figure }
 import ./layout { Layout, Plate, Reference }
 import ./lettering { Field }
 import ./page
@@ -27,7 +28,8 @@ pub fn render(layout: Layout) -> Text {
   var pages = List<Html>()
   for index, sheet in layout.sheets() {
     pages.push(match sheet {
-      :cover => cover(layout.title)
+      :cover if layout.cover is some(figure) => cover_with_figure(layout.title, figure)
+      :cover => bare_cover(layout.title)
       :contents(references) => contents_page(layout, references, index + 1)
       :plate(plate_index) => plate_page(layout.plates[plate_index], index + 1)
     })
@@ -51,12 +53,30 @@ pub fn render(layout: Layout) -> Text {
   html.xml() + "\n"
 }
 
-fn cover(title: Str) -> Html {
+fn bare_cover(title: Str) -> Html {
   page.titled(title, """
     {title_field.filled(title)}
-    <text x="40" y="180" font-size="6">Name</text>
-    <line x1="60" y1="180" x2="170" y2="180" stroke="black" stroke-width="0.3"/>
+    {name_line(180)}
     """)
+}
+
+// The figure's square is from 80 to 200 down the page. The title is clipped at 75, as a header is
+// above its figure. That isn't in `style`, since a book with a bare cover has to stay as it is.
+fn cover_with_figure(title: Str, figure: Figure) -> Html {
+  page.titled(title, """
+    <g style="clip-path: inset(0 0 204px) view-box">
+    {Field { ..title_field, y: 55 }.filled(title)}
+    </g>
+    {page.outline(figure, center_y: 140.0)}
+    {name_line(235)}
+    """)
+}
+
+fn name_line(y: Int) -> Html {
+  """
+    <text x="40" y="{y}" font-size="6">Name</text>
+    <line x1="60" y1="{y}" x2="170" y2="{y}" stroke="black" stroke-width="0.3"/>
+    """
 }
 
 fn contents_page(layout: Layout, references: [Reference], number: Int) -> Html {

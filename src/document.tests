@@ -1,6 +1,10 @@
 // These tests read the HTML as a teacher would, knowing nothing but what's on its pages.
-import ./paper { between, pages_of, texts_of }
-import ./samples { figure_of, layout_of }
+import codec
+import sha256
+import ./choice { Unmet }
+import ./paper { Outline, between, pages_of, points_of, texts_of }
+import ./samples { ShortList, figure_of, layout_of }
+import ./walk { Angle }
 
 fn pages_for(plan_text: Str) -> List<Text> { pages_of(render(layout_of(plan_text))) }
 
@@ -18,6 +22,60 @@ test "a book has a cover, the contents, and a page for each figure" {
   expect texts_of(first)[..2] == ["Easy", "Rosette 1"] and texts_of(first).last() == "Page 3"
   expect texts_of(second)[..2] == ["Easy", "Kite"] and texts_of(second).last() == "Page 4"
   expect texts_of(third)[..2] == ["Hard", "Rosette 3"] and texts_of(third).last() == "Page 5"
+}
+
+test "a plan with no cover line makes the very book that it did before there was one" {
+  expect codec.hex(sha256.sha256(render(layout_of(two_chapters))))
+    == "8b660e94468067cd3d9bb281949364738ee815a70fb5156b3469987bf6185c65"
+}
+
+test "a cover has its title, then its figure, then the name line, and nothing else" {
+  svg = pages_for("title Ours\ncover 90 L\nchapter A\ndraw 60 L")[0]
+  expect texts_of(svg) == ["Ours", "Name"]
+  expect ["<polygon ", "<line ", "<polyline ", "<circle "].map(tag => svg.count(tag))
+    == [1, 1, 0, 0]
+  expect points_of(svg, "polygon") == [(45.0, 200.0), (165.0, 200.0), (165.0, 80.0), (45.0, 80.0)]
+  expect between(svg, "<polygon ", "/>").ends_with(`fill="none" stroke="black" stroke-width="0.6"`)
+  expect svg.split_text("<text ").list()[1..].map(text => between(text, ` y="`, `"`))
+    == ["55", "235"]
+}
+
+test "a cover's figure changes no other page" {
+  covered = two_chapters.replace("chapter Easy", "cover 90 LLLLRRR\nchapter Easy")
+  expect pages_for(covered)[1..] == pages_for(two_chapters)[1..]
+}
+
+test "a cover's figure turns as written, fills its square and can be colored" (
+  angle: Angle,
+  turns: ShortList,
+) {
+  set_time_limit(120s)
+  letters = turns.map(turn => if turn is :left { "L" } else { "R" }).join("")
+  inside = if angle is :quarter { "60 L" } else { "90 L" }
+  pages = pages_for(
+    "title T\ncover {angle.degrees} {letters}\nchapter A\ndraw {inside}"
+  ) catch Unmet { line: 2, .. } {
+    return
+  }
+
+  corners = points_of(pages[0], "polygon")
+  for index, a in corners {
+    (b, c) = (corners[(index + 1) % corners.size], corners[(index + 2) % corners.size])
+    is_left = (b.0 - a.0) * (c.1 - b.1) < (b.1 - a.1) * (c.0 - b.0)
+    expect is_left == (turns[index % turns.size] is :left)
+  }
+
+  (xs, ys) = (corners.map(at => at.0).sorted(), corners.map(at => at.1).sorted())
+  last = corners.size - 1
+  expect ((xs[0] + xs[last]) / 2.0 - 105.0).abs() < 0.001
+
+  // Each step is rounded down by under a micron, and each corner to the nearest.
+  side = max(xs[last] - xs[0], ys[last] - ys[0])
+  step = (corners[1].0 - corners[0].0).hypot(corners[1].1 - corners[0].1)
+  expect 119.999 - 0.001 * side / step < side < 120.001
+
+  regions = Outline.on_page(pages[0]).regions()
+  expect regions.all(region => region.width() > 5.0 - 0.002 and region.fits_dot(4.99 - 0.002))
 }
 
 test "under its heading, a figure has the same page as a loose one" {
@@ -53,7 +111,8 @@ test "each line of the contents leads to the sheet that has its heading, or open
 
 test "texts print as they're typed" {
   text = each("Squares & <more>", "&amp; \"Zoë's\"", "</title></svg><script>", `<!-- {1}`)
-  html = render(layout_of("title {text}\nchapter {text}\ndraw 90 L {text}"))
+  cover = each("", "cover 60 L")
+  html = render(layout_of("title {text}\n{cover}\nchapter {text}\ndraw 90 L {text}"))
   expect pages_of(html).map(svg => texts_of(svg).count(shown => shown == text)) == [1, 2, 2]
   expect not html.contains("<script") and not html.contains("<!--")
 }

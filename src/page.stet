@@ -2,13 +2,12 @@
 import markup
 import ./figure { Figure }
 import ./lattice { Span }
-import ./scale { Place, microns_per_mm, million }
+import ./scale { microns_per_mm, million }
 import ./walk { Angle, Recipe }
 
 // A square on the page, given by its center.
 data Frame { x: F64, y: F64, side: F64 }
 
-const main_frame = Frame { x: 105.0, y: 120.0, side: F64(Place.own_page.frame_mm) }
 const guide_frame = Frame { x: 38.0, y: 242.0, side: 46.0 }
 
 pub fn render(figure: Figure, number: Int) -> Text {
@@ -33,14 +32,21 @@ pub fn titled(title: Str, content: Html) -> Html {
 
 // All of a figure's page but its heading.
 pub fn figure_and_recipe(figure: Figure) -> Html {
-  outline = points_text(placed(figure, main_frame))
   regions = figure.regions.size.with_noun("region", "regions")
   shapes = figure.shape_count.with_noun("shape", "shapes")
   """
     <text x="195" y="20" font-size="4" text-anchor="end">{regions} in {shapes}</text>
-    <polygon points="{outline}" fill="none" stroke="black" stroke-width="0.6"/>
+    {outline(figure, center_y: 120.0)}
     {guide(figure)}
     {instructions(figure)}
+    """
+}
+
+// The figure to color, centered across the page, at the size that its regions were judged at.
+pub fn outline(figure: Figure, center_y: F64) -> Html {
+  corners = placed(figure, Frame { x: 105.0, y: center_y, side: F64(figure.place.frame_mm) })
+  """
+    <polygon points="{points_text(corners)}" fill="none" stroke="black" stroke-width="0.6"/>
     """
 }
 
