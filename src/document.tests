@@ -2,7 +2,7 @@
 import codec
 import sha256
 import ./choice { Unmet }
-import ./paper { Outline, between, pages_of, points_of, texts_of }
+import ./paper { Outline, between, left_turns_of, pages_of, points_of, texts_of }
 import ./samples { ShortList, figure_of, layout_of }
 import ./walk { Angle }
 
@@ -58,13 +58,11 @@ test "a cover's figure turns as written, fills its square and can be colored" (
     return
   }
 
-  corners = points_of(pages[0], "polygon")
-  for index, a in corners {
-    (b, c) = (corners[(index + 1) % corners.size], corners[(index + 2) % corners.size])
-    is_left = (b.0 - a.0) * (c.1 - b.1) < (b.1 - a.1) * (c.0 - b.0)
+  for index, is_left in left_turns_of(pages[0]) {
     expect is_left == (turns[index % turns.size] is :left)
   }
 
+  corners = points_of(pages[0], "polygon")
   (xs, ys) = (corners.map(at => at.0).sorted(), corners.map(at => at.1).sorted())
   last = corners.size - 1
   expect ((xs[0] + xs[last]) / 2.0 - 105.0).abs() < 0.001

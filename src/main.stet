@@ -33,7 +33,8 @@ Options is cli.Cli {
 }
 
 type Command =
-  // Makes book.html from FILE, whose lines are `title TEXT`, and then for each chapter
+  // Makes book.html from FILE, whose lines are `title TEXT`, an optional
+  // `cover ANGLE TURNS` for a figure to color on page 1, and then for each chapter
   // `chapter TEXT` and any mix of `draw ANGLE TURNS [NAME]` and `best COUNT ANGLE MAX_LENGTH`.
   | plan(file: cli.File)
 
@@ -138,12 +139,16 @@ fn run_plan(file: Path, out: Path, min_width_mm: Positive) -> u8 {
   save_document(out, layout) catch e { return io.report(3, "rosettes: {e}") }
 
   for warning in warnings { io.print_error(warning) }
+  if layout.cover is some(figure) { Console.print(listing_line(1, figure)) }
   for index, plate in layout.plates {
-    degrees = plate.figure.walk.recipe.angle.degrees
-    Console.print("page {layout.page_of(index)}  {degrees} {summary(plate.figure)}")
+    Console.print(listing_line(layout.page_of(index), plate.figure))
   }
 
   0
+}
+
+fn listing_line(page: Int, figure: Figure) -> Text {
+  "page {page}  {figure.walk.recipe.angle.degrees} {summary(figure)}"
 }
 
 fn shortfall(chosen: Choice) -> Text? {

@@ -1,7 +1,7 @@
 // These tests run the real main on a simulated machine.
 import server/scenarios { CommandResult, check_concurrent, read_file, run_command, write_file }
 import ./page
-import ./paper { Outline, between, pages_of, texts_of }
+import ./paper { Outline, between, left_turns_of, pages_of, texts_of }
 import ./samples { figure_of }
 
 fn with_tool(scene: fn()) {
@@ -274,6 +274,12 @@ fn expect_book(ran: CommandResult, listing: Str, folder: Str = "book") {
   for line in listing.lines() {
     [_, number, degrees, letters, ..] = line.words().list() else panic("the line is too short")
     svg = pages[(number.to_int() else panic("the line has no page")) - 1]
+    if number == "1" {
+      // The cover has no recipe to read.
+      expect left_turns_of(svg)[..letters.size] == letters.bytes.map(letter => letter == 'L')
+      continue
+    }
+
     moves = texts_of(svg).filter(text => text[0].is_digit() and not text.contains("region"))
     turns = moves.join(" · ").split_text(" · ").map(move => move.ends_with("left"))
     expect turns == letters.bytes.map(letter => letter == 'L')
@@ -422,6 +428,109 @@ test "a best that runs short adds what there is, and warns" with scenarios {
   })
 }
 
+test "the cover's figure is listed first" with scenarios {
+  with_tool(() => {
+    plan_text = """
+      title Class 4's Rosettes
+      cover 90 LLLLRRR
+      chapter Warming up
+      best 2 90 5
+
+      """
+
+    listing = """
+      page 1  90 LLLLRRR x4  13 regions in 4 shapes, richness 52
+      page 3  90 LLRRL x4  13 regions in 3 shapes, richness 39
+      page 4  90 LLLLR x4  9 regions in 3 shapes, richness 27
+
+      """
+
+    ran = follow(plan_text)
+    expect_book(ran, listing)
+    expect messages_of(ran) == []
+  })
+}
+
+test "a cover may follow a comment, and start with a right turn" with scenarios {
+  with_tool(() => {
+    plan_text = [
+      "title Spring",
+      "",
+      "# Mia won the vote",
+      "cover  120  RLRR",
+      "chapter Ours",
+      "draw 90 RRLLR Zoë's windmill",
+      "chapter Harder",
+      "best 2 60 9",
+    ]
+      .map(line => "{line}\r\n")
+      .join("")
+
+    listing = """
+      page 1  120 RLRR x3  7 regions in 2 shapes, richness 14
+      page 3  90 RRLLR x4  13 regions in 3 shapes, richness 39
+      page 4  60 LRLLLLL x6  31 regions in 6 shapes, richness 186
+      page 5  60 LLLLRRRRL x6  31 regions in 6 shapes, richness 186
+
+      """
+
+    ran = follow(plan_text, "--min-width 3")
+    expect_book(ran, listing)
+    expect messages_of(ran) == []
+  })
+}
+
+test "the cover takes no line in the contents" with scenarios {
+  with_tool(() => {
+    plan_text = """
+      title Thirty lines
+      cover 60 RRL
+      chapter Triangles
+      best 14 120 6
+      chapter Squares
+      best 14 90 7
+
+      """
+
+    listing = """
+      page 1  60 RRL x6  1 region in 1 shape, richness 1
+      page 3  120 LRRRRL x3  21 regions in 4 shapes, richness 84
+      page 4  120 LRRLLL x3  18 regions in 3 shapes, richness 54
+      page 5  120 LRLLLL x3  15 regions in 3 shapes, richness 45
+      page 6  120 LRRLRR x3  10 regions in 4 shapes, richness 40
+      page 7  120 LRLLRL x3  13 regions in 3 shapes, richness 39
+      page 8  120 LRLRLL x3  13 regions in 3 shapes, richness 39
+      page 9  120 LLRRL x3  12 regions in 3 shapes, richness 36
+      page 10  120 LLLLRL x3  9 regions in 3 shapes, richness 27
+      page 11  120 LRLRL x3  12 regions in 2 shapes, richness 24
+      page 12  120 LLLRLR x3  7 regions in 3 shapes, richness 21
+      page 13  120 LLLRRL x3  7 regions in 3 shapes, richness 21
+      page 14  120 LLRRLL x3  7 regions in 3 shapes, richness 21
+      page 15  120 LLRRRR x3  7 regions in 3 shapes, richness 21
+      page 16  120 LRRRRR x3  7 regions in 3 shapes, richness 21
+      page 17  90 LLLLRRR x4  13 regions in 4 shapes, richness 52
+      page 18  90 LLRRLLL x4  13 regions in 4 shapes, richness 52
+      page 19  90 LRLLLLL x4  13 regions in 4 shapes, richness 52
+      page 20  90 LRRLLLL x4  13 regions in 4 shapes, richness 52
+      page 21  90 LLLRRRL x4  16 regions in 3 shapes, richness 48
+      page 22  90 LLRRL x4  13 regions in 3 shapes, richness 39
+      page 23  90 LLLLR x4  9 regions in 3 shapes, richness 27
+      page 24  90 LLLLLLR x4  9 regions in 3 shapes, richness 27
+      page 25  90 LLLRLLR x4  9 regions in 3 shapes, richness 27
+      page 26  90 LLRRLRL x4  9 regions in 3 shapes, richness 27
+      page 27  90 LLRRRLL x4  9 regions in 3 shapes, richness 27
+      page 28  90 LRLLRRL x4  9 regions in 3 shapes, richness 27
+      page 29  90 LRRLRRR x4  9 regions in 3 shapes, richness 27
+      page 30  90 LRRRRRR x4  9 regions in 3 shapes, richness 27
+
+      """
+
+    ran = follow(plan_text)
+    expect_book(ran, listing)
+    expect messages_of(ran) == []
+  })
+}
+
 test "a plan's first fault is reported, nothing is listed, and the earlier book stays"
     with scenarios {
   cases: List<(Str, Int, Str)> = [
@@ -451,6 +560,32 @@ test "a plan's first fault is reported, nothing is listed, and the earlier book 
       1,
       "line 4: every figure of this search is already in the book, or too thin to color",
     ),
+    (
+      "title Lost turtle\ncover 90 LR\nchapter Ours\nbest 1 60 40\ndraw 120 LR Sam\n",
+      1,
+      "line 2: this walk never closes",
+    ),
+    (
+      "title Two covers\ncover 90 LR\n\ncover 120 RLRR\nchapter Ours\nbest 1 90 5\n",
+      2,
+      "line 4: the plan already has a cover",
+    ),
+    (
+      "title Too late\nchapter Ours\ncover 120 RLRR\nbest 1 90 5\n",
+      2,
+      "line 3: the cover must come before the first chapter",
+    ),
+    (
+      "title Named\ncover 120 RLRR Mia's kite\nchapter Ours\nbest 1 90 5\n",
+      2,
+      "line 2: expected cover ANGLE TURNS",
+    ),
+    ("title Only a cover\ncover 120 RLRR\n", 2, "the plan has no chapter"),
+    (
+      "title Twins\ncover 120 LLRRL\nchapter Ours\ndraw 120 RLLLR Ben\n",
+      1,
+      "line 4: this is the same figure as line 2",
+    ),
   ]
 
   with_tool(() => {
@@ -472,6 +607,23 @@ test "a draw is held to --min-width" with scenarios {
       exit_code: 1,
       stderr: "rosettes: line 3: this figure has a region that's narrower than --min-width\n",
     }
+  })
+}
+
+test "a cover is held to --min-width at its own size" with scenarios {
+  with_tool(() => {
+    plan_text = "title Thin\ncover 90 LLRL\nchapter A\ndraw 90 L\n"
+    expect follow(plan_text, "--min-width 20").exit_code == 0
+    expect follow(plan_text, "--min-width {each(21, Int.max_value())}") == CommandResult {
+      exit_code: 1,
+      stderr: "rosettes: line 2: at the cover's size, this figure has a region that's narrower than --min-width\n",
+    }
+  })
+}
+
+test "the help has the cover line" with scenarios {
+  with_tool(() => {
+    expect run_command(each("--help", "plan --help")).stdout.contains("cover ANGLE TURNS")
   })
 }
 

@@ -225,6 +225,17 @@ pub fn points_of(svg: Str, tag: Str) -> List<(F64, F64)> {
   })
 }
 
+// Whether the page's big figure turns left after each of its sides. SVG's y goes down.
+pub fn left_turns_of(svg: Str) -> List<Bool> {
+  corners = points_of(svg, "polygon")
+  List.filled_by(corners.size, index => {
+    a = corners[index]
+    b = corners[(index + 1) % corners.size]
+    c = corners[(index + 2) % corners.size]
+    (b.0 - a.0) * (c.1 - b.1) < (b.1 - a.1) * (c.0 - b.0)
+  })
+}
+
 pub fn pages_of(html: Str) -> List<Text> {
   html.split_text("<svg").list()[1..].map(rest => copy rest.cut_text("</svg>").0)
 }
