@@ -54,6 +54,12 @@ fn fit_at(lattice: Lattice, corners: [Point], place: Place, heading: Heading) ->
   points = on_paper(lattice, corners, heading)
   width = Span.over(points, point => point.x).length()
   height = Span.over(points, point => point.y).length()
+  prove every microns: Int {
+    if microns >= 0 and fits_frame(lattice, corners, place, heading, microns) {
+      max(width * microns, height * microns) <= place.frame_mm * microns_per_mm * million
+    }
+  }
+
   Fit { heading, step_microns: place.frame_mm * microns_per_mm * million / max(width, height) }
 }
 

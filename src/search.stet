@@ -121,6 +121,7 @@ fn Request.is_taken(self, figure: Figure) -> Bool { @taken.has(figure.drawing())
 pub spec fn Request.allows(self, book: Book) -> Bool {
   book.max_pages == @max_pages and every figure in book.figures {
     @covers(figure.walk.recipe)
+      and figure.place is :own_page
       and not @is_taken(figure)
       and figure.has_no_region_under(@min_width_mm * 1000)
       and figure.nearly_takes_dot(@min_width_mm * 1000 - 10)
@@ -145,6 +146,7 @@ spec fn Request.is_judged(self, book: Book, recipe: Recipe) -> Bool {
 
   every figure: Figure {
     if figure.walk.recipe == recipe
+        and figure.place is :own_page
         and not @is_taken(figure)
         and figure.richness > 0
         and figure.has_no_region_under(@min_width_mm * 1001)
