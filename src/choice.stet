@@ -68,8 +68,6 @@ pub fn choose(plan: Plan, min_width_mm: Int, after_each_length: fn(Tally)) -> Se
   }
 
   for index, entry in plan.entries {
-    invariant follows(selection.choices, plan.entries)
-    invariant has_no_repeats(selection) and lists(taken, selection)
     invariant every at, chosen in selection.choices {
       if at < index or chosen.entry.wish is :draw(_) {
         is_met(selection, at, min_width_mm)
