@@ -62,4 +62,5 @@
   through, and the run exits with 3. A run that's killed as it saves may leave a hidden, unfinished
   copy, which the next save removes.
 - The chapter and the page number are at the top of a page. A text that's too wide for its place is
-  set in smaller type, and a control character in one prints as U+FFFD.
+  set in smaller type, and a control character in one prints as U+FFFD. A stack of accents is cut off
+  before it reaches a figure.

@@ -47,13 +47,14 @@ Write a plan as a UTF-8 text file:
 | Line | |
 |-|-|
 | `title TEXT` | Comes first, once. |
+| `cover ANGLE TURNS` | Puts a figure on the cover. It's optional, and comes at most once, before the first chapter. It's written as a `draw` is, with no NAME. |
 | `chapter TEXT` | Starts a chapter. There's at least one, each has a figure, and every figure is in one. |
 | `draw ANGLE TURNS [NAME]` | Adds a recipe of 1 to 24 capital Ls and Rs, drawn as it's written. |
 | `best COUNT ANGLE MAX_LENGTH` | Adds the COUNT richest figures of that search that the book doesn't already have. If fewer remain, it adds those and warns. |
 
 A TEXT or a NAME has 1 to 40 characters. Blank lines, lines that start with #, extra spaces and Windows
-line endings are ignored. Every `draw` claims its figure first, wherever it stands, and then the `best`
-lines choose from top to bottom. The book follows the plan's order.
+line endings are ignored. The `cover` claims its figure first, then every `draw`, wherever it stands,
+and then the `best` lines choose from top to bottom. The book follows the plan's order.
 
     $ out/main plan plan.txt
     page 3  90 LLRRL x4  13 regions in 3 shapes, richness 39
@@ -68,13 +69,24 @@ NAME or else "Rosette N". Open it in a browser, and print it at 100% on A4 or US
 with the margins left at their default. `--out` and `--min-width` work as above, and `--pages` is
 refused. The file is replaced whole or not at all, and nothing else in the folder is touched.
 
+The cover has the title and a line for the pupil's name. Add `cover 90 LLLLRRR` under the plan's title,
+and that figure fills a square of 120 mm between them. It has no heading or recipe, isn't in the
+contents or counted in "Rosette N", and is first in the listing:
+
+    page 1  90 LLLLRRR x4  13 regions in 4 shapes, richness 52
+
+It's one of the book's figures, so a `best` passes over it and a `draw` can't repeat it. Its regions
+have to pass both tests at 120 mm. The other pages' figures fill 180 mm, so one that will do for a
+`draw` may be too thin for the cover.
+
 A run that fails lists nothing, and leaves an earlier book as it was. It reports the first of these
 faults, with its line:
 
 | Exit code | Fault |
 |-|-|
 | 2 | The plan can't be read, or breaks the form above. |
-| 1 | A `draw` never closes, has a region that's too thin, or repeats an earlier one. No search has run yet. |
+| 1 | The `cover` never closes, or has a region that's too thin. |
+| 1 | A `draw` never closes, has a region that's too thin, or repeats the `cover` or an earlier `draw`. No search has run yet. |
 | 1 | A `best` finds nothing. |
 | 3 | The book can't be saved. |
 
@@ -88,25 +100,27 @@ cover runs that finish, and don't rule out a panic.
   one before it ends, and the last ends at the start.
 - **No repeats.** No figure in the book could be laid on another by turning, mirroring and sliding it
   on their lattice. Only a figure that could is passed over as a repeat. In a plan this holds across
-  all its lines.
+  all its lines, the `cover` included.
 - **Room to color.** Each region that was found in a figure of the book passes the first test, and
-  has a place where the dot crosses none of its lines, to within a billionth of a millimeter. Finding
-  the regions, with their areas, their borders and what lies inside them, is only tested.
+  has a place where the dot crosses none of its lines, to within a billionth of a millimeter. The
+  cover's figure does so at its own size. Finding the regions, with their areas, their borders and
+  what lies inside them, is only tested.
 - **The richest.** Loose pages come richest first, within their number of pages. The search
   misses no list that starts with a left turn, closes, scores above 0, and in each region passes the
   first test with a thousandth to spare and has room for the dot. The dot needs nothing to spare, and
   its center may be at any fraction of a step. Either the list's drawing is in the book, or the book
   is full of figures at least as rich as some way to walk that drawing.
-- **A plan's figures.** Each `draw` gets the figure of its own recipe. Each `best` gets from 1 to COUNT
-  figures of its search, richest first, and misses none in the sense above, except those that a `draw`
-  or a `best` further up has. The book has just those figures, in the order of the plan's entries.
-  Reading the entries from the file, and when a plan is refused, are only tested.
+- **A plan's figures.** The `cover` and each `draw` get the figure of their own recipe, and with no
+  `cover` the cover has none. Each `best` gets from 1 to COUNT figures of its search, richest first,
+  and misses none in the sense above, except those that the `cover`, a `draw` or a `best` further up
+  has. The book has just those figures, in the order of the plan's lines. Reading those lines from the
+  file, and when a plan is refused, are only tested.
 - **Page numbers.** In the book's list of sheets, the cover is first, the contents follow at 30 lines
   to a sheet, and each figure is at the page number that's worked out for it, and nowhere else. The
   contents have a line for each figure, and one at each chapter's first figure. Writing those numbers
   in the HTML and the listing is only tested.
-- **Size.** At its chosen scale, a figure is no more than 180 mm wide or tall. Converting its corners
-  from the lattice to the paper is only tested.
+- **Size.** At its chosen scale, a figure is no more than 180 mm wide or tall, or 120 mm on the cover.
+  Converting its corners from the lattice to the paper is only tested.
 - **Saving loose pages.** Only the book from a finished search is saved, and never an empty one. A run that makes
   a book doesn't succeed if a page couldn't be saved or removed. No old page is removed until all
   the new ones are saved. Which page goes in which file, and which files are taken for old pages, is
@@ -130,8 +144,11 @@ cover runs that finish, and don't rule out a panic.
 - A plan's form, the order of its faults, its warnings and its headings. Its choices, ties included,
   are compared with a plain reading of the rule, for small plans.
 - book.html: its cover, contents and texts, and that each figure has the same page as a loose one.
+- That the cover's figure, as it's saved, is centered, fills its square, isn't mirrored and passes both
+  tests. That a plan with no `cover` gets the same bytes as before there was such a line, for one plan.
 - Printing, in Chromium alone: that each page takes one sheet of A4 or US Letter, and that the widest
-  texts stay on the page and clear of the figure. That test is skipped where there's no Chromium.
+  texts stay on the page and clear of the figure, on the cover too. That test is skipped where there's
+  no Chromium.
 - The command line, its defaults and exit codes, and the examples above.
 - Replacing pages, and leaving the folder's other files alone.
 - Two runs at once, and a full disk, a crash or a power cut while saving.
