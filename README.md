@@ -91,40 +91,47 @@ faults, with its line:
 | 3 | The book can't be saved. |
 
 ## What's proved
-The proofs are about the figures that are handed over to be drawn, and stop short of the SVG. They
-cover runs that finish, and don't rule out a panic.
+The proofs cover runs that finish, and don't rule out a panic. The rules below rely on these jobs,
+which are only tested:
+
+- Reading the command line and the plan, and handing them to the proved code.
+- Finding and measuring a figure's regions, and counting their shapes. Its richness and its room to
+  color both come from those.
+- Converting a figure's corners from the lattice to the paper, which decides how large it prints.
+- Writing the SVG, the HTML and the listing.
+
+Given those, this is proved:
 
 - **Closing.** A list is judged to close exactly when repeating it brings the turtle back to its
   starting point and direction, and the number of repeats is the fewest that does.
 - **The recipe.** A figure's lines are those that its recipe draws, in order. Each begins where the
   one before it ends, and the last ends at the start.
 - **No repeats.** No figure in the book could be laid on another by turning, mirroring and sliding it
-  on their lattice. Only a figure that could is passed over as a repeat. In a plan this holds across
-  all its lines, the `cover` included.
-- **Room to color.** Each region that was found in a figure of the book passes the first test, and
-  has a place where the dot crosses none of its lines, to within a billionth of a millimeter. The
-  cover's figure does so at its own size. Finding the regions, with their areas, their borders and
-  what lies inside them, is only tested.
-- **The richest.** Loose pages come richest first, within their number of pages. The search
-  misses no list that starts with a left turn, closes, scores above 0, and in each region passes the
-  first test with a thousandth to spare and has room for the dot. The dot needs nothing to spare, and
-  its center may be at any fraction of a step. Either the list's drawing is in the book, or the book
-  is full of figures at least as rich as some way to walk that drawing.
+  on their lattice. A search takes nothing else for a repeat. In a plan this holds across all its
+  lines, the `cover` included.
+- **Size.** A figure is no more than 180 mm wide or tall, or 120 mm on the cover. Its step is the
+  longest whole number of microns that fits.
+- **Room to color.** At that size, every region in the book passes both tests, on the cover too. The
+  dot fits to within a billionth of a millimeter.
+- **The richest.** A search gives its figures richest first, and no more than were asked for. It leaves
+  out a figure that can be colored only if it already has enough that are at least as rich. There are
+  two limits to that:
+  - The figure has to pass the first test with 0.1% to spare, though the dot needs nothing to spare.
+    One that would be exactly wide enough at a full 180 mm can be lost, since its step is rounded down.
+  - It covers lists that start with a left turn and enclose a region. Where several lists draw one
+    figure, any of them may set its richness. Only tests show that this loses no figure.
 - **A plan's figures.** The `cover` and each `draw` get the figure of their own recipe, and with no
-  `cover` the cover has none. Each `best` gets from 1 to COUNT figures of its search, richest first,
-  and misses none in the sense above, except those that the `cover`, a `draw` or a `best` further up
-  has. The book has just those figures, in the order of the plan's lines. Reading those lines from the
-  file, and when a plan is refused, are only tested.
-- **Page numbers.** In the book's list of sheets, the cover is first, the contents follow at 30 lines
-  to a sheet, and each figure is at the page number that's worked out for it, and nowhere else. The
-  contents have a line for each figure, and one at each chapter's first figure. Writing those numbers
-  in the HTML and the listing is only tested.
-- **Size.** At its chosen scale, a figure is no more than 180 mm wide or tall, or 120 mm on the cover.
-  Converting its corners from the lattice to the paper is only tested.
-- **Saving loose pages.** Only the book from a finished search is saved, and never an empty one. A run that makes
-  a book doesn't succeed if a page couldn't be saved or removed. No old page is removed until all
-  the new ones are saved. Which page goes in which file, and which files are taken for old pages, is
-  only tested.
+  `cover` the cover has none. Each `best` gets from 1 to COUNT figures by the rule above, passing over
+  those that the `cover`, a `draw` or a `best` further up has. The book has just those figures, in the
+  order of the plan's lines. That a good plan is never refused is only tested.
+- **Page numbers.** The cover is the first sheet, and the contents follow at 30 lines to a sheet. Each
+  figure inside is on just one sheet, which is the one that its page number names, and has a line in
+  the contents. There's also a line wherever the chapter changes. That each figure gets the right
+  chapter and heading, and that the contents are in order with no line twice, are only tested.
+- **Saving loose pages.** Only the book from a finished search is saved, and never an empty one. A run
+  doesn't succeed if a page couldn't be saved or removed. No old page is removed until all the new
+  ones are saved. Which page goes in which file, and which files are taken for old pages, are only
+  tested.
 - **Saving a plan's book.** A run changes files only by making folders and saving at most one file,
   after all its figures are chosen. It lists nothing, and doesn't succeed, unless that save did. Which
   file that is, and that it's replaced whole, are only tested.
@@ -137,7 +144,7 @@ cover runs that finish, and don't rule out a panic.
   the same score and size, and that no closed walk scores 0, for all lists up to length 9.
 - Scoring, ties and the whole search, against a plain ranking of all lists up to length 13 that does
   its own geometry. Longer searches only get a check of their listing, at length 16.
-- That the first test accepts a region of exactly the least width.
+- That the first test accepts a square of exactly the least width, once the step is rounded.
 - The SVG: that following a page's printed recipe draws its figure, that the figure fits the page,
   and that its regions pass both tests when they're measured on the saved page, for all three angles.
   The page rounds its corners to a micron, so that check allows 0.002 mm.
