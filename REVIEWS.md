@@ -1,5 +1,55 @@
 # Reviews
 
+## 2027-01-08, second review, at aeae12d
+**Two bugs found.** The second is slight.
+
+### Bugs
+1. **A loose page that's printed from a browser at 100% shrinks, so regions come out under the least width.**
+   - **Input:** run `90 13 --min-width 10`, and print book/rosette-90-05.svg (LRRRLLRRRRR) from Chromium
+     at 100%, with the default margins. README.md only says "Print the pages at 100% on A4 or US Letter".
+     For US Letter, `chromium --headless --print-to-pdf=page.pdf book/rosette-90-05.svg` shows it.
+   - **Right answer:** one sheet, with a figure of 180 mm whose smallest squares are 10 mm wide. NOTES.md
+     gives that size, rule 4 promises room for the dot, and the page itself says that a step is 10.0 mm.
+   - **What it did,** measured in the PDF, and with no warning:
+
+     | Paper | Sheets | Figure | Smallest squares |
+     |-|-|-|-|
+     | A4 | 1 | 163.6 mm | 9.1 mm |
+     | US Letter | 2, and the second is blank | 168.4 mm | 9.4 mm |
+
+     Two other loose pages shrank by the same amounts. At the A4 size, 3 of that search's 12 pages
+     fail the first test, and so do 11 of the 12 from a plain `120 17`. Loose pages printed properly
+     with the margins set to none, and so did this figure in a plan's book.html with the default margins.
+2. **Loose pages can't be saved in a folder whose path ends in `/.`.**
+   - **Input:** `90 1 --out a/.`
+   - **Right answer:** it saves a/rosette-90-01.svg, since that path names a folder that can be written.
+     `--out .` and `--out a/./` work, and so does a plan with `--out a/.`.
+   - **What it did:** it made the folder, saved nothing, and exited with 3, saying "the path or the
+     operation is invalid".
+
+### For the owner to decide
+1. **Should a no-break or a Japanese space count as a space in a plan?** Today neither does, and
+   pasted text can have them. A line that holds only U+00A0 looks blank, but exits with 2.
+   `draw 90 L Mia` with U+00A0 or U+3000 before the name is told that its TURNS are wrong. A stray
+   U+00A0 after `draw 90 LRR ` is taken for a NAME, so that figure's line in the contents has no name.
+
+### What I tried
+- **Printing** to PDF in Chromium, on A4 and US Letter, measuring the figures in the PDF. Besides the
+  loose pages, I printed books of 3, 15 and 332 pages. Each took one sheet to a page, at full size. I
+  had no printer, other browser or SVG viewer.
+- **Longer searches,** against a separate model with its own flood fill, shapes and dot. The 12 pages
+  matched at all three angles, at lengths 13, 17 and 20 with 5 mm, and at 13 with 10 mm. `120 17` made
+  the same files on one core as on four.
+- **About 140 command lines:** options in other orders and spellings, the largest numbers, odd names
+  for the folder and the plan, and a folder or a pipe where a page should go.
+- **Texts:** UTF-16, bare carriage returns, Unicode spaces, closing tags, Turkish and Vietnamese names,
+  two chapters with one title, and book.html given as a plan.
+- **Stopping a save of loose pages,** by SIGINT and SIGKILL. Every page was whole, and a new run gave the
+  right book. Each stop left a hidden, unfinished page, which a shorter run didn't remove. Removing the
+  folder during a search is reported as an error.
+- **Time,** on four cores: the slowest search to length 20 that I tried was `120 20 --min-width 1`, at
+  18 s. `90 17 -n 100000` saved 57,933 pages in 52 s, with 1.4 GB of memory.
+
 ## 2027-01-08, at feb36e9
 **No bug found.**
 
