@@ -1,5 +1,6 @@
 #!/usr/bin/env python3
-# Opens a planned book in Chromium, to count the sheets that it prints on and to measure its texts.
+# Opens books and loose pages in Chromium, to count the sheets that they print on and to measure
+# their figures and texts.
 # The built program is $PROGRAM, and this runs in an empty folder.
 import json
 import os
@@ -7,10 +8,12 @@ import re
 import shutil
 import subprocess
 import sys
+import zlib
 from pathlib import Path
 
 WIDE_TEXTS = ["W" * 40, "@" * 40, "語" * 40, "🌻" * 40, "\ufdfd" * 40, "\u2e3b" * 40, "א" * 40]
 RECIPES = ["90 L", "90 LL", "90 LLL", "90 LLR", "60 R", "120 RLRR", "120 " + "R" * 23 + "L"]
+HEIGHT_POINTS = {"A4": 842, "letter": 792}
 
 # Writes each page's texts and big figure, as [text, left, top, right, bottom] in mm from its corner.
 MEASURE = """<script>
@@ -26,11 +29,54 @@ document.body.textContent = JSON.stringify(pages);
 </script>"""
 
 
-def browse(html, option):
-    Path("copy.html").write_text(html, encoding="utf-8")
+def browse(text, option, name="copy.html"):
+    Path(name).write_text(text, encoding="utf-8")
     command = ["chromium", "--headless", "--no-sandbox", "--user-data-dir=profile", option]
-    ran = subprocess.run([*command, "copy.html"], capture_output=True, check=True, timeout=120)
+    ran = subprocess.run([*command, name], capture_output=True, check=True, timeout=120)
     return ran.stdout.decode()
+
+
+def size_of(corners):
+    return [max(along) - min(along) for along in zip(*corners)]
+
+
+# The width and height in mm of the first closed line that a PDF's sheet draws, if it draws one.
+def figure_on(sheet):
+    scales, corners = [(25.4 / 72, 25.4 / 72)], []
+    for line in sheet.replace("h\nS", "outline").splitlines():
+        *numbers, operator = line.split()
+        across, down = scales[-1]
+        if operator == "q":
+            scales.append((across, down))
+        elif operator == "Q":
+            scales.pop()
+        elif operator == "cm":
+            scales[-1] = (across * float(numbers[0]), down * float(numbers[3]))
+        elif operator in ("m", "l"):
+            corner = (across * float(numbers[0]), down * float(numbers[1]))
+            corners = [corner] if operator == "m" else [*corners, corner]
+        elif operator == "outline":
+            return size_of(corners)
+    return None
+
+
+# Prints at 100% with the default margins, and returns the figure on each sheet.
+def print_on(paper, text, name):
+    # The added rule stands in for choosing the paper in the print dialog.
+    rest, end_tag = text.rsplit("</", 1)
+    browse(f"{rest}<style>@page {{ size: {paper} }}</style></{end_tag}", "--print-to-pdf=out.pdf", name)
+    pdf = Path("out.pdf").read_bytes()
+    figures = []
+    for height, contents in re.findall(rb"/MediaBox \[0 0 \S+ (\S+)\]\s+/Contents (\d+)", pdf):
+        assert round(float(height)) == HEIGHT_POINTS[paper], paper
+        stream = re.search(rb"\n%s 0 obj.*?stream\n(.*?)\nendstream" % contents, pdf, re.S)[1]
+        figures.append(figure_on(zlib.decompress(stream).decode("latin-1")))
+    return figures
+
+
+# Chromium lays a page out in 64ths of a pixel, which are 0.004 mm.
+def is_same_size(a, b):
+    return all(abs(one - other) < 0.005 for one, other in zip(a, b))
 
 
 def overlap(a, b):
@@ -90,3 +136,10 @@ assert [round(mm, 1) for mm in (left, right, bottom - top)] == [45, 165, 120], f
 
 # A text's box leaves out a stack of accents, so this looks at the ink.
 assert picture_under("Deep a" + "\u0323" * 200) == picture_under("Plain")
+
+# This page's smallest squares are exactly as wide as the crayons need.
+subprocess.check_output([os.environ["PROGRAM"], "90", "13", "--min-width", "10"])
+crayon_page = Path("book/rosette-90-05.svg").read_text(encoding="utf-8")
+for paper in HEIGHT_POINTS:
+    figures = print_on(paper, crayon_page, "copy.svg")
+    assert len(figures) == 1 and is_same_size(figures[0], (180, 180)), (paper, figures)
