@@ -74,9 +74,24 @@ def print_on(paper, text, name):
     return figures
 
 
+# The size of a saved page's big figure, if it has one. That's what its regions were judged at.
+def figure_in(svg):
+    polygon = re.search('<polygon points="(.*?)"', svg)
+    return polygon and size_of(map(float, corner.split(",")) for corner in polygon[1].split())
+
+
 # Chromium lays a page out in 64ths of a pixel, which are 0.004 mm.
 def is_same_size(a, b):
-    return all(abs(one - other) < 0.005 for one, other in zip(a, b))
+    return a == b or all(abs(one - other) < 0.005 for one, other in zip(a, b))
+
+
+# Each page of a saved file takes one sheet of either paper, and its figure keeps its size.
+def check_printing(text, name):
+    saved = [figure_in(svg) for svg in text.split("</svg>")[:-1]]
+    for paper in HEIGHT_POINTS:
+        printed = print_on(paper, text, name)
+        assert len(printed) == len(saved), (paper, len(printed))
+        assert all(map(is_same_size, printed, saved)), (paper, printed, saved)
 
 
 def overlap(a, b):
@@ -93,13 +108,8 @@ def follow(plan):
 # Returns the boxes on the cover.
 def check_book(plan):
     book, last_page = follow(plan)
-    assert last_page == 35
-
-    # The added rule stands in for choosing the paper in the print dialog.
-    for paper, height_points in [("A4", 842), ("letter", 792)]:
-        browse(book + f"<style>@page {{ size: {paper} }}</style>", "--print-to-pdf=book.pdf")
-        heights = re.findall(rb"/MediaBox \[0 0 \S+ (\S+)\]", Path("book.pdf").read_bytes())
-        assert [round(float(height)) for height in heights] == [height_points] * last_page, paper
+    assert book.count("</svg>") == last_page == 35
+    check_printing(book, "copy.html")
 
     measured = browse(book + MEASURE, "--dump-dom")
     pages = json.loads(measured.split("<body>")[1].split("</body>")[0])
@@ -137,9 +147,11 @@ assert [round(mm, 1) for mm in (left, right, bottom - top)] == [45, 165, 120], f
 # A text's box leaves out a stack of accents, so this looks at the ink.
 assert picture_under("Deep a" + "\u0323" * 200) == picture_under("Plain")
 
-# This page's smallest squares are exactly as wide as the crayons need.
-subprocess.check_output([os.environ["PROGRAM"], "90", "13", "--min-width", "10"])
-crayon_page = Path("book/rosette-90-05.svg").read_text(encoding="utf-8")
-for paper in HEIGHT_POINTS:
-    figures = print_on(paper, crayon_page, "copy.svg")
-    assert len(figures) == 1 and is_same_size(figures[0], (180, 180)), (paper, figures)
+for angle in ["60", "90", "120"]:
+    subprocess.check_output([os.environ["PROGRAM"], angle, "13", "--min-width", "10"])
+    for number in ["01", "05"]:
+        loose = Path(f"book/rosette-{angle}-{number}.svg").read_text(encoding="utf-8")
+        check_printing(loose, "copy.svg")
+
+# That included this page, whose smallest squares are exactly as wide as the crayons need.
+assert figure_in(Path("book/rosette-90-05.svg").read_text(encoding="utf-8")) == [180, 180]
