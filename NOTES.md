@@ -32,7 +32,8 @@
 8. Every page number in a plan's contents and listing is the sheet where that figure prints.
 9. book.html is replaced whole or not at all, and a plan touches nothing else in its folder.
 10. The cover takes one sheet, with the title, the figure and the name line clear of each other.
-11. A plan with no `cover` line makes exactly the book that it made before there was such a line.
+11. Every page, loose or in a book, prints on one sheet at the size that its regions were judged at.
+12. A plan with no `cover` line makes exactly the book that it made before there was such a line.
 
 ## Other rules
 - Among figures that are the same or equally rich, the shorter list wins, and then left before right.

@@ -14,7 +14,8 @@ Build it with `stet release`, and give it an angle (60, 90 or 120) and the longe
     rosette-60-03.svg  LRLLLLLLLLLLL x6  67 regions in 8 shapes, richness 536
 
 Each line has a page, its turns, and how many times the list is walked. Richness is the number of
-regions times the number of different shapes among them. Print the pages at 100% on A4 or US Letter.
+regions times the number of different shapes among them. Print the pages at 100% on A4 or US Letter,
+upright and with the margins left at their default. Each takes one sheet, with a figure of 180 mm.
 
 | Option | Default | |
 |-|-|-|
@@ -153,9 +154,9 @@ Given those, this is proved:
 - book.html: its cover, contents and texts, and that each figure has the same page as a loose one.
 - That the cover's figure, as it's saved, is centered, fills its square, isn't mirrored and passes both
   tests. That a plan with no `cover` gets the same bytes as before there was such a line, for one plan.
-- Printing, in Chromium alone: that each page takes one sheet of A4 or US Letter, and that the widest
-  texts stay on the page and clear of the figure, on the cover too. That test is skipped where there's
-  no Chromium.
+- Printing, in Chromium alone: that each page, loose or in a book, takes one sheet of A4 or US Letter,
+  with its figure within 0.005 mm of its saved size. Also that the widest texts stay on the page and
+  clear of the figure, on the cover too. That test is skipped where there's no Chromium.
 - The command line, its defaults and exit codes, and the examples above.
 - Replacing pages, and leaving the folder's other files alone.
 - Two runs at once, and a full disk, a crash or a power cut while saving.

@@ -10,8 +10,18 @@ data Frame { x: F64, y: F64, side: F64 }
 
 const guide_frame = Frame { x: 38.0, y: 242.0, side: 46.0 }
 
+// A browser shrinks a page to fit inside its margins. Chromium also stretches a lone SVG to the
+// nearest whole pixels, which takes 0.09 mm off a figure's height unless padding makes up the rest.
+const loose_style: Html = """
+  <style>
+  @page \{ margin: 0 }
+  svg:root \{ padding: 0 calc(794px - 210mm) calc(1055px - 279mm) 0 }
+  </style>
+  """
+
 pub fn render(figure: Figure, number: Int) -> Text {
   content: Html = """
+    {loose_style}
     <text x="15" y="20" font-size="8" font-weight="bold">Rosette {number}</text>
     {figure_and_recipe(figure)}
     """
