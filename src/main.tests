@@ -49,9 +49,9 @@ test "figures with thin strips give way to the next richest" with scenarios {
   with_tool(() => {
     expect listing_of("120 13 --pages 4 --min-width 10") == [
       "rosette-120-01.svg  LLLRLLLR x3  27 regions in 5 shapes, richness 135",
-      "rosette-120-02.svg  LRLLLRRRR x3  21 regions in 6 shapes, richness 126",
-      "rosette-120-03.svg  LRLRRRL x3  31 regions in 4 shapes, richness 124",
-      "rosette-120-04.svg  LRRLRRRR x3  19 regions in 6 shapes, richness 114",
+      "rosette-120-02.svg  LRRLRRLLLLR x3  19 regions in 7 shapes, richness 133",
+      "rosette-120-03.svg  LRLLLRRRR x3  21 regions in 6 shapes, richness 126",
+      "rosette-120-04.svg  LRLRRLLL x3  25 regions in 5 shapes, richness 125",
     ]
 
     expect listing_of("90 13 --pages 4 --min-width 10") == [
@@ -60,6 +60,20 @@ test "figures with thin strips give way to the next richest" with scenarios {
       "rosette-90-03.svg  LLLRLLLLLLLLR x4  49 regions in 8 shapes, richness 392",
       "rosette-90-04.svg  LRRLRRRRRRRRR x4  49 regions in 7 shapes, richness 343",
     ]
+  })
+}
+
+test "a search keeps a figure that's just wide enough" with scenarios {
+  set_time_limit(120s)
+  with_tool(() => {
+    expect listing_of("120 7 --pages 3 --min-width 13") == [
+      "rosette-120-01.svg  LRLLLLL x3  25 regions in 4 shapes, richness 100",
+      "rosette-120-02.svg  LRRRRL x3  21 regions in 4 shapes, richness 84",
+      "rosette-120-03.svg  LRRLLL x3  18 regions in 3 shapes, richness 54",
+    ]
+
+    second = listing_of("120 13 --pages 2 --min-width 6")[1]
+    expect second.contains(" LLRRLRLLLRRRL ") and second.ends_with("richness 869")
   })
 }
 
@@ -617,6 +631,47 @@ test "a cover is held to --min-width at its own size" with scenarios {
     expect follow(plan_text, "--min-width {each(21, Int.max_value())}") == CommandResult {
       exit_code: 1,
       stderr: "rosettes: line 2: at the cover's size, this figure has a region that's narrower than --min-width\n",
+    }
+  })
+}
+
+test "a draw and a best may be just wide enough" with scenarios {
+  with_tool(() => {
+    plan_text = "title Crayons\nchapter Ours\ndraw 120 LRLRRLLL Mia\nchapter Found\nbest 6 120 8\n"
+    listing = """
+      page 3  120 LRLRRLLL x3  25 regions in 5 shapes, richness 125
+      page 4  120 LLLRLLLR x3  27 regions in 5 shapes, richness 135
+      page 5  120 LRLRRRL x3  31 regions in 4 shapes, richness 124
+      page 6  120 LRRLRRRR x3  19 regions in 6 shapes, richness 114
+      page 7  120 LRLLLLL x3  25 regions in 4 shapes, richness 100
+      page 8  120 LRLLRRL x3  22 regions in 4 shapes, richness 88
+      page 9  120 LRRRRL x3  21 regions in 4 shapes, richness 84
+
+      """
+
+    expect_book(follow(plan_text, "--min-width 10"), listing)
+  })
+}
+
+test "a cover may be just wide enough" with scenarios {
+  with_tool(() => {
+    plan_text = "title Just wide enough\ncover 120 LLLLRRLL\nchapter Ours\nbest 1 90 5\n"
+    listing = """
+      page 1  120 LLLLRRLL x3  13 regions in 5 shapes, richness 65
+      page 3  90 LLRRL x4  13 regions in 3 shapes, richness 39
+
+      """
+
+    expect_book(follow(plan_text), listing)
+  })
+}
+
+test "a draw that's only a little past the allowance is refused" with scenarios {
+  with_tool(() => {
+    plan_text = "title Too thin\nchapter Ours\ndraw 120 LLRLRLLLRR Sam\n"
+    expect follow(plan_text, "--min-width 26") == CommandResult {
+      exit_code: 1,
+      stderr: "rosettes: line 3: this figure has a region that's narrower than --min-width\n",
     }
   })
 }
