@@ -91,6 +91,11 @@ fn drawn(recipe: Recipe, place: Place, line: Int, min_width_mm: Int) -> Figure {
     result.walk.recipe == recipe and can_color(result, place, min_width_mm)
   }
 
+  // A recipe whose figure passes both tests is never refused.
+  claim every figure: Figure {
+    if figure.walk.recipe == recipe and has_room(figure, place, min_width_mm) { succeeds }
+  }
+
   walk = recipe.closed_walk() else fail Unmet { line, obstacle: :never_closes }
   Figure.of(walk, min_width_mm, place: place) else fail Unmet { line, obstacle: :too_thin(place) }
 }

@@ -50,7 +50,7 @@ pub spec fn is_met(selection: Selection, index: Int, min_width_mm: Int) -> Bool 
 
 spec fn can_color(figure: Figure, place: Place, min_width_mm: Int) -> Bool {
   figure.place == place
-    and figure.has_no_region_under(min_width_mm * 1000)
+    and figure.has_no_region_under(min_width_mm * 1000 - 10)
     and figure.nearly_takes_dot(min_width_mm * 1000 - 10)
 }
 
@@ -71,12 +71,16 @@ spec fn is_ranking(figures: [Figure], best: Best, min_width_mm: Int) -> Bool {
     }
 }
 
-// A figure that the search has to consider. As for loose pages, that takes a thousandth to spare.
+// A figure that the search has to consider.
 spec fn is_candidate(figure: Figure, best: Best, min_width_mm: Int) -> Bool {
-  is_in_search(figure.walk.recipe, best)
-    and figure.place is :own_page
+  is_in_search(figure.walk.recipe, best) and has_room(figure, :own_page, min_width_mm)
+}
+
+// It encloses something, and no region is more than 0.01 mm under the least width by either test.
+spec fn has_room(figure: Figure, place: Place, min_width_mm: Int) -> Bool {
+  figure.place == place
     and figure.richness > 0
-    and figure.has_no_region_under(min_width_mm * 1001)
+    and figure.has_no_region_under(min_width_mm * 1000 - 10)
     and figure.takes_dot(min_width_mm * 1000 - 10)
 }
 

@@ -73,7 +73,7 @@ test "a cover's figure turns as written, fills its square and can be colored" (
   expect 119.999 - 0.001 * side / step < side < 120.001
 
   regions = Outline.on_page(pages[0]).regions()
-  expect regions.all(region => region.width() > 5.0 - 0.002 and region.fits_dot(4.99 - 0.002))
+  expect regions.all(region => region.width() > 4.99 - 0.002 and region.fits_dot(4.99 - 0.002))
 }
 
 test "under its heading, a figure has the same page as a loose one" {

@@ -62,17 +62,16 @@ pub fn Figure.of(
   }
 
   claim if result is some(figure) and min_width_mm >= 1 {
-    figure.has_no_region_under(min_width_mm * 1000)
+    figure.has_no_region_under(min_width_mm * 1000 - 10)
       and figure.nearly_takes_dot(min_width_mm * 1000 - 10)
   }
 
-  // The shortcuts never refuse a figure that's rich enough, takes the dot, and has a thousandth of
-  // its width to spare.
+  // The shortcuts never refuse a figure that's rich enough and passes both tests.
   claim if result is none and min_width_mm >= 0 {
     every figure: Figure {
       if figure.walk == walk
           and figure.place == place
-          and figure.has_no_region_under(min_width_mm * 1001)
+          and figure.has_no_region_under(min_width_mm * 1000 - 10)
           and figure.takes_dot(min_width_mm * 1000 - 10) {
         figure.richness <= richer_than
       }

@@ -141,7 +141,7 @@ test "each region on a saved page measures up, takes the dot and is counted" wit
 
       // Corners are rounded to a micron.
       regions = outline.regions()
-      expect regions.all(region => region.width() > least_mm - 0.002)
+      expect regions.all(region => region.width() > least_mm - 0.01 - 0.002)
       expect regions.all(region => region.fits_dot(least_mm - 0.01 - 0.002))
       expect between(svg, `text-anchor="end">`, " region") == "{regions.size}"
     }

@@ -83,9 +83,12 @@ pub spec fn fits_frame(
 // A region's width is four times its area divided by its border. For a square, a triangle or a
 // hexagon that's the largest dot that fits inside. Unlike area alone, it catches a long sliver.
 pub fn can_color(region: Region, lattice: Lattice, fit: Fit, min_width_mm: Int) -> Bool {
-  // Rounding never lets a narrow region pass, or refuses one that has a thousandth to spare.
-  claim if min_width_mm >= 1 and result { is_as_wide_as(region, lattice, fit, min_width_mm * 1000) }
-  claim if min_width_mm >= 0 and is_as_wide_as(region, lattice, fit, min_width_mm * 1001) { result }
+  // A region passes exactly when it's no more than 0.01 mm under the least width.
+  claim if min_width_mm >= 1 and result {
+    is_as_wide_as(region, lattice, fit, min_width_mm * 1000 - 10)
+  }
+
+  claim if is_as_wide_as(region, lattice, fit, min_width_mm * 1000 - 10) { result }
 
   cell_area = match lattice {
     :square => million

@@ -19,16 +19,20 @@ test "the cover's frame is 120 mm, and its step is rounded down too" {
   expect best_fit(:square, walk_of(:quarter, "LRRRR").corners(), :cover).step_microns == 17_142
 }
 
-test "a square can be colored from exactly the least width" {
+test "a square can be colored from exactly 0.01 mm under the least width" {
   square = only_region(:quarter, "L")
-  expect can_color(square, :square, step_of(4000), 4)
-  expect not can_color(square, :square, step_of(3999), 4)
+  expect can_color(square, :square, step_of(3990), 4)
+  expect not can_color(square, :square, step_of(3989), 4)
 }
 
 test "a triangle is as wide as the circle inside it" {
-  triangle = only_region(:third, "L")  // A 4 mm circle needs sides of 6.9282 mm.
-  expect can_color(triangle, :triangular, step_of(6929), 4)
-  expect not can_color(triangle, :triangular, step_of(6928), 4)
+  triangle = only_region(:third, "L")  // A 3.99 mm circle needs sides of 6.9109 mm.
+  expect can_color(triangle, :triangular, step_of(6911), 4)
+  expect not can_color(triangle, :triangular, step_of(6910), 4)
+
+  // This circle is 84.990001 mm, which a rounded square root of 3 could lose.
+  expect can_color(triangle, :triangular, step_of(147_207), 85)
+  expect not can_color(triangle, :triangular, step_of(180_000), Int.max_value())
 }
 
 test "a sliver can't be colored, however long it is" {

@@ -123,7 +123,7 @@ pub spec fn Request.allows(self, book: Book) -> Bool {
     @covers(figure.walk.recipe)
       and figure.place is :own_page
       and not @is_taken(figure)
-      and figure.has_no_region_under(@min_width_mm * 1000)
+      and figure.has_no_region_under(@min_width_mm * 1000 - 10)
       and figure.nearly_takes_dot(@min_width_mm * 1000 - 10)
   }
 }
@@ -149,7 +149,7 @@ spec fn Request.is_judged(self, book: Book, recipe: Recipe) -> Bool {
         and figure.place is :own_page
         and not @is_taken(figure)
         and figure.richness > 0
-        and figure.has_no_region_under(@min_width_mm * 1001)
+        and figure.has_no_region_under(@min_width_mm * 1000 - 10)
         and figure.takes_dot(@min_width_mm * 1000 - 10) {
       book.accounts_for(figure)
     }

@@ -49,9 +49,8 @@ fn plain_entry(recipe: Recipe, min_width_mm: Int) -> Entry? {
   outline = Outline.through(corners)
   regions = outline.regions()
   step_mm = plain_step_mm(recipe.angle, corners)
-  if regions.any(region => region.width() * step_mm + float_error < F64(min_width_mm)) {
-    return none
-  }
+  least_mm = F64(min_width_mm) - 0.01
+  if regions.any(region => region.width() * step_mm + float_error < least_mm) { return none }
 
   var shapes = List<Map<Int, Int>>()
   for region in regions { shapes.push_unique(region.distances()) }
@@ -93,7 +92,7 @@ test "the book is the top of a plain ranking of every list" {
     angle: each(Angle.all),
     max_length: 7,
     max_pages: 1000,
-    min_width_mm: each(5, 20),
+    min_width_mm: each(5, 13, 20),
   }
 
   expected = plain_ranking(request)
