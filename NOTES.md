@@ -21,8 +21,8 @@
 2. Following the recipe on a page draws the figure on that page.
 3. No figure is in the book twice, however it's turned, mirrored or started. The cover's counts.
 4. Every region on every page passes two tests. Four times its area divided by its border is at least
-   the least width, and a round dot that's 0.01 mm less than that width across fits somewhere in it.
-   The cover is a page too.
+   the least width less 0.01 mm, and a round dot of that size fits somewhere in it. The cover is a
+   page too. No figure whose regions all pass is called too thin.
 5. In each search the richest figure comes first, and none that passes both tests is left out in favor
    of a poorer one, unless a plan's `cover` or `draw`, or a `best` above, has claimed it.
 6. Every figure fits on its page, and a plan's texts stay on the page and clear of the figure.
@@ -33,7 +33,8 @@
 9. book.html is replaced whole or not at all, and a plan touches nothing else in its folder.
 10. The cover takes one sheet, with the title, the figure and the name line clear of each other.
 11. Every page, loose or in a book, prints on one sheet at the size that its regions were judged at.
-12. A plan with no `cover` line makes exactly the book that it made before there was such a line.
+12. Given its figures and texts, a plan with no `cover` line makes exactly the book that it made before
+    there was such a line.
 
 ## Other rules
 - Among figures that are the same or equally rich, the shorter list wins, and then left before right.

@@ -23,10 +23,11 @@ upright and with the margins left at their default. Each takes one sheet, with a
 | `-n`, `--pages N` | 12 | The most figures to keep. |
 | `--min-width MM` | 5 | The least width. A figure is left out if any region is too thin for it. Try 10 for crayons. |
 
-Each region has to pass two tests, at its printed size and measured to the middle of its lines:
+Each region has to pass two tests, at its printed size and measured to the middle of its lines. Both
+allow 0.01 mm for rounding:
 
-1. Four times its area divided by its border is at least the least width. That keeps out regions that
-   are mostly thin arms.
+1. Four times its area divided by its border is at least the least width less 0.01 mm. That keeps out
+   regions that are mostly thin arms.
 2. A round dot fits somewhere inside it, without crossing a line. The dot is 0.01 mm smaller across
    than the least width. It needs only one place, so corners and necks may be thinner.
 
@@ -113,14 +114,12 @@ Given those, this is proved:
 - **Size.** A figure is no more than 180 mm wide or tall, or 120 mm on the cover. Its step is the
   longest whole number of microns that fits.
 - **Room to color.** At that size, every region in the book passes both tests, on the cover too. The
-  dot fits to within a billionth of a millimeter.
+  dot fits to within a billionth of a millimeter. A figure that encloses a region and passes both
+  tests is never judged too thin, whether in a search, a `draw` or the `cover`.
 - **The richest.** A search gives its figures richest first, and no more than were asked for. It leaves
-  out a figure that can be colored only if it already has enough that are at least as rich. There are
-  two limits to that:
-  - The figure has to pass the first test with 0.1% to spare, though the dot needs nothing to spare.
-    One that would be exactly wide enough at a full 180 mm can be lost, since its step is rounded down.
-  - It covers lists that start with a left turn and enclose a region. Where several lists draw one
-    figure, any of them may set its richness. Only tests show that this loses no figure.
+  out a figure that can be colored only if it already has enough that are at least as rich. That
+  covers lists that start with a left turn and enclose a region. Where several lists draw one figure,
+  any of them may set its richness. Only tests show that this loses no figure.
 - **A plan's figures.** The `cover` and each `draw` get the figure of their own recipe, and with no
   `cover` the cover has none. Each `best` gets from 1 to COUNT figures by the rule above, passing over
   those that the `cover`, a `draw` or a `best` further up has. The book has just those figures, in the
@@ -145,7 +144,6 @@ Given those, this is proved:
   the same score and size, and that no closed walk scores 0, for all lists up to length 9.
 - Scoring, ties and the whole search, against a plain ranking of all lists up to length 13 that does
   its own geometry. Longer searches only get a check of their listing, at length 16.
-- That the first test accepts a square of exactly the least width, once the step is rounded.
 - The SVG: that following a page's printed recipe draws its figure, that the figure fits the page,
   and that its regions pass both tests when they're measured on the saved page, for all three angles.
   The page rounds its corners to a micron, so that check allows 0.002 mm.

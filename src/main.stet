@@ -18,9 +18,10 @@ data Options {
   angle: Int?,            // degrees in each turn: 60, 90 or 120
   max_length: Positive?,  // the longest list of steps to try; each one more doubles the time
   command: Command?,
-  out: cli.File?,           // the folder for the SVG pages or book.html (default: book)
-  pages: PageCount?,        // the most loose pages to keep (default: 12); not for a plan
-  min_width: Positive = 5,  // in mm; each region must fit a dot this wide, and not be mostly thin
+  out: cli.File?,     // the folder for the SVG pages or book.html (default: book)
+  pages: PageCount?,  // the most loose pages to keep (default: 12); not for a plan
+  // in mm; each region must fit a dot this wide, and not be mostly thinner, to within 0.01 mm
+  min_width: Positive = 5,
 }
 
 Options is cli.Cli {

@@ -6,6 +6,10 @@ import ./regions { Region }
 
 pub const microns_per_mm = 1000
 
+// How far under the least width a region may be, by either test, so that rounding a step down
+// doesn't lose a figure.
+pub const allowance_microns = 10
+
 // Where a figure prints, and the side of the square that it's enlarged to fill there.
 pub table Place | frame_mm: Int {
   own_page      | 180
@@ -90,14 +94,13 @@ pub fn can_color(region: Region, lattice: Lattice, fit: Fit, min_width_mm: Int) 
 
   claim if is_as_wide_as(region, lattice, fit, min_width_mm * 1000 - 10) { result }
 
-  cell_area = match lattice {
-    :square => million
-    :triangular => row_height / 2
+  room = i128(region.cells) * fit.step_microns
+  needed = (i128(min_width_mm) * microns_per_mm - allowance_microns) * region.border.size
+  match lattice {
+    :square => 4 * room >= needed
+    // The first comparison turns away a width that's too large to square.
+    :triangular => 2 * room >= needed and 3 * room * room >= needed * needed
   }
-
-  proof root_three_is_close(region.cells * fit.step_microns, min_width_mm * region.border.size)
-  4 * region.cells * cell_area * fit.step_microns / (region.border.size * million * microns_per_mm)
-    >= min_width_mm
 }
 
 // The width with no rounding. A triangular cell's area is a quarter of the square root of 3, so
@@ -108,16 +111,5 @@ pub spec fn is_as_wide_as(region: Region, lattice: Lattice, fit: Fit, microns: I
   match lattice {
     :square => 4 * room >= needed
     :triangular => room >= 0 and 3 * room * room >= needed * needed
-  }
-}
-
-// The code's square root of 3 is 1.732048, which is too small by less than a thousandth.
-proof fn root_three_is_close(room: Int, mm: Int) {
-  claim if mm >= 0 and 1_732_048 * room >= 1000 * mm * million {
-    3 * room * room >= (1000 * mm) * (1000 * mm)
-  }
-
-  claim if room >= 0 and 3 * room * room >= (1001 * mm) * (1001 * mm) {
-    1_732_048 * room >= 1000 * mm * million
   }
 }
