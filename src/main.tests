@@ -256,6 +256,48 @@ test "a shorter book replaces a longer one, and leaves other files alone" with s
   })
 }
 
+test "each page that's removed is named, even one that was colored" with scenarios {
+  with_tool(() => {
+    expect run_command("90 5 -n 5").exit_code == 0
+    fifth = read_file("book/rosette-90-05.svg") else panic("the page wasn't saved")
+    write_file("book/rosette-90-05.svg", fifth.replace(`fill="none"`, `fill="red"`))
+
+    ran = run_command("90 5 -n 2")
+    expect ran.exit_code == 0 and ran.stdout.lines().size == 2
+    expect read_file("book/rosette-90-05.svg") is none
+    expect messages_of(ran) == [
+      "rosettes: removed rosette-90-03.svg",
+      "rosettes: removed rosette-90-04.svg",
+      "rosettes: removed rosette-90-05.svg",
+    ]
+
+    expect messages_of(run_command("90 5 -n 2")) == []
+  })
+}
+
+// Part of a page, as it was saved before pages had a style.
+const unstyled_page = """
+  <svg xmlns="http://www.w3.org/2000/svg" width="210mm" height="279mm" viewBox="0 0 210 279" font-family="Helvetica, Arial, sans-serif" stroke-linejoin="round" stroke-linecap="round">
+  <title>Rosette 2</title>
+  <rect width="210" height="279" fill="white"/>
+  <text x="15" y="20" font-size="8" font-weight="bold">Rosette 2</text>
+  <text x="195" y="20" font-size="4" text-anchor="end">1 region in 1 shape</text>
+  <polygon points="15.000,210.000 195.000,210.000 195.000,30.000 15.000,30.000" fill="none" stroke="black" stroke-width="0.6"/>
+  <text x="70" y="223" font-size="5" font-weight="bold">Walking recipe</text>
+  <text x="70" y="229" font-size="3.6">Start at the dot. Walk each number of steps, then turn 90° left or right.</text>
+  <text x="70" y="234" font-size="3.6">Walk the whole list 4 times. A step in the big picture is 180.0 mm.</text>
+  <text x="70" y="243" font-size="4.17" font-weight="bold" class="moves">1 left</text>
+  </svg>
+  """
+
+test "a page that an earlier version saved is removed and named too" with scenarios {
+  with_tool(() => {
+    write_file("book/rosette-90-02.svg", unstyled_page)
+    expect messages_of(run_command("90 1")) == ["rosettes: removed rosette-90-02.svg"]
+    expect read_file("book/rosette-90-02.svg") is none
+  })
+}
+
 test "a page that was renamed to keep it outlasts the next book" with scenarios {
   with_tool(() => {
     expect run_command("90 5 --pages 1").exit_code == 0
