@@ -28,6 +28,9 @@ pub fn save_book(folder: Path, angle: Angle, book: Book) {
     io.save.calls.size == book.figures.size and io.save never failed
   }
 
+  // Each removal gets a line on standard error, even if the run then fails, and nothing else does.
+  claim io.print_error.calls.size == io.remove.calls.count(call => call.result is not none)
+
   _lock = io.lock("{folder}/")
   for index, figure in book.figures {
     io.save("{folder}/{page_name(angle, index + 1)}", page.render(figure, index + 1))
