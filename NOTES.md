@@ -5,6 +5,9 @@
   `best` passes over it, and a `draw` of it exits with 1 and names both lines.
 - **Is the cover held to the least width?** Yes, by rule 4, at the 120 mm that it prints at. One that's
   too thin there exits with 1 before any `draw` is tried, even if it would do as a `draw`.
+- **Can a removed page ever go unnamed?** Only if standard error can't be written, which doesn't stop
+  a run or change its exit code, or if a forced kill or a power cut comes between a removal and its
+  line. A power cut just after the line may bring that page back. Rule 13 can't cover those.
 - **Which steps grow?** A list of length n has the steps 1, 2, … n, as in a classic spirolateral.
   Only the turns are searched.
 - **Which angle is given?** The one that the turtle turns through, so 120 makes a triangle's corner.
@@ -35,6 +38,7 @@
 11. Every page, loose or in a book, prints on one sheet at the size that its regions were judged at.
 12. Given its figures and texts, a plan with no `cover` line makes exactly the book that it made before
     there was such a line.
+13. A run reports a page as removed exactly when it has removed it, even if it then fails or is stopped.
 
 ## Other rules
 - Among figures that are the same or equally rich, the shorter list wins, and then left before right.
@@ -50,6 +54,7 @@
 - Saving loose pages replaces whatever files have their names. It also removes that angle's
   higher-numbered pages, even edited ones, if their title and angle still match their name. A page
   that was renamed stays, and so does everything else in the folder.
+- Ctrl-C, SIGTERM or SIGHUP during a removal stops the run once that page is named.
 - If no figure can be colored, the earlier pages stay.
 - A plan is UTF-8, with or without a byte order mark, though its comments needn't be. A tab counts as
   a space, and a comment may be indented. A # later in a line is ordinary text.

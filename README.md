@@ -23,6 +23,13 @@ upright and with the margins left at their default. Each takes one sheet, with a
 | `-n`, `--pages N` | 12 | The most figures to keep. |
 | `--min-width MM` | 5 | The least width. A figure is left out if any region is too thin for it. Try 10 for crayons. |
 
+**Even a page that you've colored or edited is replaced or removed** by the next run for its angle in
+that folder. To keep one, move it to another folder, or give it a name of your own, such as mia.svg.
+Pages that are left over from a longer book could repeat a figure, so they're removed, and each is
+named on standard error. A page that's replaced isn't named there.
+
+    rosettes: removed rosette-90-05.svg
+
 Each region has to pass two tests, at its printed size and measured to the middle of its lines. Both
 allow 0.01 mm for rounding:
 
@@ -130,8 +137,9 @@ Given those, this is proved:
   chapter and heading, and that the contents are in order with no line twice, are only tested.
 - **Saving loose pages.** Only the book from a finished search is saved, and never an empty one. A run
   doesn't succeed if a page couldn't be saved or removed. No old page is removed until all the new
-  ones are saved. Which page goes in which file, and which files are taken for old pages, are only
-  tested.
+  ones are saved. Saving sends as many lines to standard error as it makes successful removals, even if
+  it then fails. Which page goes in which file, which files are taken for old pages, and what those
+  lines say, are only tested.
 - **Saving a plan's book.** A run changes files only by making folders and saving at most one file,
   after all its figures are chosen. It lists nothing, and doesn't succeed, unless that save did. Which
   file that is, and that it's replaced whole, are only tested.
@@ -157,6 +165,8 @@ Given those, this is proved:
   clear of the figure, on the cover too. That test is skipped where there's no Chromium.
 - The command line, its defaults and exit codes, and the examples above.
 - Replacing pages, and leaving the folder's other files alone.
+- That the pages which are named as removed are just those that are gone, even if the disk fails or
+  Ctrl-C stops the run.
 - Two runs at once, and a full disk, a crash or a power cut while saving.
 
 ## What's checked as it runs

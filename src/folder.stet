@@ -1,6 +1,8 @@
 // Saves a search's book as one file for each page, and a plan's as one file.
 import file_details
 import io
+import sockets
+import tasks
 import ./book { Book }
 import ./document
 import ./layout { Layout }
@@ -39,8 +41,24 @@ pub fn save_book(folder: Path, angle: Angle, book: Book) {
   for name in io.list_names(folder) {
     number = page_number(angle, name) else continue
     path: Path = "{folder}/{name}"
-    if number > book.figures.size and is_saved_page(path, angle, number) { io.remove(path) }
+    if number > book.figures.size and is_saved_page(path, angle, number) { remove_page(path, name) }
   }
+}
+
+// Nothing may come between removing a page and saying so. So Ctrl-C waits for both, and so does the
+// sync, which can fail when the page is already gone.
+fn remove_page(path: Path, name: Str) {
+  (_, received) = sockets.until_signal([:int, :term, :hup], 5s, () => as_cleanup(() => {
+    io.remove(path, durable: false)
+    io.print_error("rosettes: removed {name}")
+  }))
+
+  if received is some(signal) {
+    Signals.exit_with_signal(signal)
+    tasks.quit(signal.exit_code())
+  }
+
+  io.sync_parent(path)
 }
 
 // A name isn't enough to go by, since a teacher may keep a favorite as rosette-90-2026.svg.

@@ -2,6 +2,8 @@ import file_details
 import system { FakeDisk }
 import ./search { Request }
 
+with Fs, Disk, FileInfo, FileControl = FakeDisk.new(), Signals = sockets.FakeSignals.new()
+
 type Pages = Int where 1 <= it <= 4
 
 // Something that a teacher puts in the folder, under a name that a page could have.
@@ -34,7 +36,7 @@ test "only the earlier book's pages go" (
   earlier: Pages,
   later: Pages,
   keepsakes: List<Keepsake>,
-) with Fs, Disk, FileInfo, FileControl = FakeDisk.new() {
+) {
   io.make_folders("book")
   save_book("book", angle, book_of(angle, earlier))
 
@@ -55,4 +57,20 @@ test "only the earlier book's pages go" (
   for entry in io.list("book") {
     if kept.get(entry.name) is some(stat) { expect entry.stat == stat }
   }
+}
+
+// Standard error may fail too, so this looks at what's sent there, and not at what arrives.
+test "whatever fails, just the pages that are gone are named" {
+  io.make_folders("book")
+  save_book("book", :quarter, book_of(:quarter, 4))
+  earlier = io.list_names("book")
+
+  shorter = book_of(:quarter, 1)
+  simulate(() => {
+    save_book("book", :quarter, shorter) catch _ {}
+  })
+
+  gone = earlier.filter(name => not io.exists("book/{name}"))
+  expect Stderr.write.calls.map(call => call.args.bytes.utf8_lossy())
+    == gone.map(name => "rosettes: removed {name}\n")
 }

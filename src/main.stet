@@ -14,6 +14,8 @@ import ./walk { Angle }
 
 // Makes a coloring book of spirolaterals, which repeat the steps 1, 2, 3 … and turn after each.
 // Give ANGLE and MAX_LENGTH for loose SVG pages, or a plan for a whole book.
+// Loose pages replace or remove the folder's earlier pages for that angle, even edited ones, and
+// each removed page is named on standard error. To keep a page, move it to another folder.
 data Options {
   angle: Int?,            // degrees in each turn: 60, 90 or 120
   max_length: Positive?,  // the longest list of steps to try; each one more doubles the time

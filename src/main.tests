@@ -299,30 +299,16 @@ test "a page that an earlier version saved is removed and named too" with scenar
   })
 }
 
-// The folder had five pages before this run.
-fn expect_removals_named(stderr: Str) {
-  names = List.filled_by(5, index => "rosette-90-0{index + 1}.svg")
-  gone = names.filter(name => read_file("book/{name}") is none)
-  named = stderr.lines().filter_map(line => line.strip_prefix("rosettes: removed "))
-  expect named.map(name => copy name) == gone
-}
-
-test "however the disk fails, a run names just the pages that are gone" with scenarios {
-  set_time_limit(120s)
-  with_tool(() => {
-    expect run_command("90 5 -n 5").exit_code == 0
-
-    // No program can remove a file and print a line in one step, so a kill can come between them.
-    ran = simulate(except: [:crash, :power_loss], () => run_command("90 1"))
-    expect_removals_named(ran.stderr)
-  })
-}
-
 test "a page is named even if its removal can't be synced" with scenarios {
   with_tool(() => {
     expect run_command("90 5 -n 5").exit_code == 0
     scenarios.set_disk_fault(:error_after(each(0..10)), optional: true)
-    expect_removals_named(run_command("90 1").stderr)
+    messages = messages_of(run_command("90 1"))
+
+    names = List.filled_by(5, index => "rosette-90-0{index + 1}.svg")
+    gone = names.filter(name => read_file("book/{name}") is none)
+    expect messages.filter(line => line.starts_with("rosettes: removed "))
+      == gone.map(name => "rosettes: removed {name}")
   })
 }
 
