@@ -732,6 +732,44 @@ test "a draw that's only a little past the allowance is refused" with scenarios 
   })
 }
 
+test "pasted spaces are ordinary spaces" with scenarios {
+  with_tool(() => {
+    (first, second) = ("a".repeat(20), "b".repeat(19))
+    plan_text = [
+      "title\u{a0}Pasted",
+      "\u{a0}",
+      "\u{3000}# from the class list",
+      "\u{2003}chapter\u{202f}Ours",
+      "draw 90 LRR \u{a0}",
+      "draw\u{a0}90\u{2009}L\u{3000}Mia",
+      "draw 120 RLRR {first}\u{a0} \u{3000}{second}\u{a0}",
+      "best 1 90 5\u{a0}\n",
+    ].join("\n")
+
+    listing = """
+      page 3  90 LRR x4  1 region in 1 shape, richness 1
+      page 4  90 L x4  1 region in 1 shape, richness 1
+      page 5  120 RLRR x3  7 regions in 2 shapes, richness 14
+      page 6  90 LLRRL x4  13 regions in 3 shapes, richness 39
+
+      """
+
+    expect_book(follow(plan_text), listing)
+    pages = pages_of(read_file("book/book.html") else panic("the book wasn't saved"))
+    expect texts_of(pages[1]).join("|")
+      == "Contents|Ours|3|Rosette 1|3|Mia|4|{first} {second}|5|Rosette 4|6|Page 2"
+  })
+}
+
+test "a chapter whose title is only pasted spaces is refused" with scenarios {
+  with_tool(() => {
+    expect follow("title Blank chapter\nchapter \u{a0}\u{3000}\ndraw 90 L\n") == CommandResult {
+      exit_code: 2,
+      stderr: "rosettes: line 2: a title or a name must have 1 to 40 characters\n",
+    }
+  })
+}
+
 test "the help has the cover line" with scenarios {
   with_tool(() => {
     expect run_command(each("--help", "plan --help")).stdout.contains("cover ANGLE TURNS")
