@@ -44,6 +44,54 @@ fn mistake_in(file: [u8]) -> (Int?, Mistake)? {
   none
 }
 
+fn characters_in(categories: [unicode.Category]) -> List<Char> {
+  var characters = List<Char>()
+  for code in 0..=0x10ffff {
+    if Char.of(u32(code)) is some(character) and categories.has(unicode.category(character)) {
+      characters.push(character)
+    }
+  }
+
+  characters
+}
+
+// Each _ is a place for a space.
+const gapped_plans: List<Text> = [
+  "_title_A_b_\n_\n_#_note\n_cover_90_L_\n_chapter_C_d_\n_draw_60_L_\ndraw_120_L_E_f_\nbest_1_90_2_",
+  "title_{"a".repeat(20)}__{"b".repeat(19)}_\r\nchapter_A\ndraw_90_L",
+  "title_T\nchapter__\ndraw_90_L",
+  "title_T\nchapter_A\n_chapter_B\ndraw_90_L",
+]
+
+test "every space separator reads as an ordinary space, wherever it stands" {
+  spaces = characters_in([:space_separator])
+  expect spaces.size == 17
+  expect gapped_plans.filter_map(gapped => mistake_in(gapped.replace("_", " ")))
+    == [(2, :text_length), (2, :empty_chapter)]
+
+  for gapped in gapped_plans {
+    plain = gapped.replace("_", " ")
+    for gap in spaces.flat_map(space => ["{space}", " {space}\t{space}"]) {
+      pasted = gapped.replace("_", gap)
+      expect mistake_in(pasted) == mistake_in(plain)
+      if mistake_in(plain) is none { expect parse(pasted) == parse(plain) }
+    }
+  }
+}
+
+test "no other unseen character is a space, but for ASCII's" {
+  for unseen in characters_in([:control, :format, :line_separator, :paragraph_separator]) {
+    if unseen is '\t' | '\n' | '\r' | '\u{c}' { continue }
+    expect parse("title {unseen}a{unseen}\nchapter A\ndraw 90 L").title == "{unseen}a{unseen}"
+    expect mistake_in("title T\n{unseen}") == (2, :unknown_word)
+  }
+}
+
+test "a pasted space counts in a line that isn't UTF-8" {
+  expect mistake_in(concat(["title T\n\u{a0}# Zo", [0xeb], "\nchapter A\ndraw 90 L"])) is none
+  expect mistake_in(concat(["title T\nchapter A\nchapter\u{a0}Zo", [0xeb]])) == (2, :empty_chapter)
+}
+
 test "a mistake in the plan's outline names its line" {
   expect mistake_in("# Spring\nchapter A\ndraw 90 L") == (2, :no_title)
   expect mistake_in("title T\nchapter A\ndraw 90 L\ntitle T") == (4, :second_title)
