@@ -56,8 +56,8 @@
   that was renamed stays, and so does everything else in the folder.
 - Ctrl-C, SIGTERM or SIGHUP during a removal stops the run once that page is named.
 - If no figure can be colored, the earlier pages stay.
-- A plan is UTF-8, with or without a byte order mark, though its comments needn't be. A tab counts as
-  a space, and a comment may be indented. A # later in a line is ordinary text.
+- A plan is UTF-8, with or without a byte order mark, though its comments needn't be. A comment may be
+  indented. A # later in a line is ordinary text.
 - A character in a plan's text is one that a person sees, so a letter with its accents, or a flag, is
   one. They're counted after extra spaces are dropped, which happens inside a text too.
 - A chapter whose only line is wrong reports that line, and isn't called empty.

@@ -62,8 +62,11 @@ Write a plan as a UTF-8 text file:
 | `best COUNT ANGLE MAX_LENGTH` | Adds the COUNT richest figures of that search that the book doesn't already have. If fewer remain, it adds those and warns. |
 
 A TEXT or a NAME has 1 to 40 characters. Blank lines, lines that start with #, extra spaces and Windows
-line endings are ignored. The `cover` claims its figure first, then every `draw`, wherever it stands,
-and then the `best` lines choose from top to bottom. The book follows the plan's order.
+line endings are ignored. A tab, a no-break space, a Japanese space and every other Unicode space
+separator count as ordinary spaces, even inside a text. Characters of no width aren't spaces.
+
+The `cover` claims its figure first, then every `draw`, wherever it stands, and then the `best` lines
+choose from top to bottom. The book follows the plan's order.
 
     $ out/main plan plan.txt
     page 3  90 LLRRL x4  13 regions in 3 shapes, richness 39
@@ -155,8 +158,8 @@ Given those, this is proved:
 - The SVG: that following a page's printed recipe draws its figure, that the figure fits the page,
   and that its regions pass both tests when they're measured on the saved page, for all three angles.
   The page rounds its corners to a micron, so that check allows 0.002 mm.
-- A plan's form, the order of its faults, its warnings and its headings. Its choices, ties included,
-  are compared with a plain reading of the rule, for small plans.
+- A plan's form and its spaces, the order of its faults, its warnings and its headings. Its choices,
+  ties included, are compared with a plain reading of the rule, for small plans.
 - book.html: its cover, contents and texts, and that each figure has the same page as a loose one.
 - That the cover's figure, as it's saved, is centered, fills its square, isn't mirrored and passes both
   tests. That a plan with no `cover` gets the same bytes as before there was such a line, for one plan.

@@ -39,6 +39,7 @@ type Command =
   // Makes book.html from FILE, whose lines are `title TEXT`, an optional
   // `cover ANGLE TURNS` for a figure to color on page 1, and then for each chapter
   // `chapter TEXT` and any mix of `draw ANGLE TURNS [NAME]` and `best COUNT ANGLE MAX_LENGTH`.
+  // A tab, a no-break space or any other Unicode space counts as an ordinary one.
   | plan(file: cli.File)
 
 type Positive = Int where it >= 1

@@ -6,6 +6,10 @@ import ./walk { Angle, Recipe, Turn }
 const max_characters = 40
 const max_turns = 24
 
+// The rest of Unicode's space separators, which pasted text may have.
+const other_spaces = "\u{a0}\u{1680}\u{2000}\u{2001}\u{2002}\u{2003}\u{2004}\u{2005}"
+  + "\u{2006}\u{2007}\u{2008}\u{2009}\u{200a}\u{202f}\u{205f}\u{3000}"
+
 // Every chapter has an entry, so the entries tell what the chapters are.
 pub data Plan { title: Text, cover: Cover? = none, entries: List<Entry> }
 
@@ -45,7 +49,8 @@ pub data Malformed { line: Int?, mistake: Mistake }
 // Fails with the mistake that's nearest the top.
 pub fn parse(file: [u8]) -> Plan {
   var reader = Reader {}, line = 0
-  for bytes in (file.strip_prefix("\u{feff}") else file).split('\n') {
+  plain = with_plain_spaces(file.strip_prefix("\u{feff}") else file)
+  for bytes in plain.split('\n') {
     line += 1
     if bytes.trim().is_empty() or bytes.trim().starts_with("#") { continue }
     reader.add(line, bytes) catch Mistake(mistake) { fail Malformed { line, mistake } }
@@ -57,6 +62,13 @@ pub fn parse(file: [u8]) -> Plan {
   }
 
   fail Malformed { line: none, mistake: :no_chapter }
+}
+
+// This works on bytes, since a comment needn't be UTF-8.
+fn with_plain_spaces(file: [u8]) -> List<u8> {
+  var plain = copy file
+  for space in other_spaces.chars { plain = plain.replace("{space}", " ") }
+  plain
 }
 
 // The plan so far.
