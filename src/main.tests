@@ -155,6 +155,20 @@ test "--out makes the folder that it names" with scenarios {
   })
 }
 
+test "a folder is the same one however its path is spelled" with scenarios {
+  with_tool(() => {
+    out = each("a/.", "a/./.", "a/", "a/./", "./a/.", "a//.", "a/.//.")
+    expect run_command("90 5 -n 5 --out {out}") == run_command("90 5 -n 5 --out plain")
+    expect run_command("90 5 -n 2 --out {out}") == run_command("90 5 -n 2 --out plain")
+    expect follow(square_plan, "--out {out}") == follow(square_plan, "--out plain")
+
+    expect read_file("a/rosette-90-01.svg") is not none
+    for name in List.filled_by(5, index => "rosette-90-0{index + 1}.svg") + ["book.html"] {
+      expect read_file("a/{name}") == read_file("plain/{name}")
+    }
+  })
+}
+
 test "a wrong command line exits with 2, and names the mistake" with scenarios {
   with_tool(() => {
     for (arguments, mistake) in [
@@ -324,7 +338,7 @@ test "a page that was renamed to keep it outlasts the next book" with scenarios 
 }
 
 test "two runs at once don't mix their pages" with scenarios {
-  with_tool(() => check_concurrent("90 3 --pages 3", "90 5 --pages 2"))
+  with_tool(() => check_concurrent("90 3 --pages 3", "90 5 --pages 2 {each("", "--out book/.")}"))
 }
 
 fn follow(plan_text: Str, options: Str = "") -> CommandResult {
