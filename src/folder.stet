@@ -33,7 +33,8 @@ pub fn save_book(folder: Path, angle: Angle, book: Book) {
   // Each removal gets a line on standard error, even if the run then fails, and nothing else does.
   claim io.print_error.calls.size == io.remove.calls.count(call => call.result is not none)
 
-  _lock = io.lock("{folder}/")
+  // `io.lock` would need a slash after the folder, and a path that ends in `/.` can't take one.
+  _lock = io.Folder.open_to_edit(folder).lock()
   for index, figure in book.figures {
     io.save("{folder}/{page_name(angle, index + 1)}", page.render(figure, index + 1))
   }
