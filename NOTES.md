@@ -1,10 +1,6 @@
 # Notes
 
 ## Open questions about the spec
-- **May the cover's figure be inside the book too?** No, by rule 3. The `cover` claims it first, so a
-  `best` passes over it, and a `draw` of it exits with 1 and names both lines.
-- **Is the cover held to the least width?** Yes, by rule 4, at the 120 mm that it prints at. One that's
-  too thin there exits with 1 before any `draw` is tried, even if it would do as a `draw`.
 - **Can a removed page ever go unnamed?** Only if standard error can't be written, which doesn't stop
   a run or change its exit code, or if a forced kill or a power cut comes between a removal and its
   line. A power cut just after the line may bring that page back. Rule 13 can't cover those.
@@ -45,7 +41,8 @@
 - Every recipe that a search finds starts with a left turn, and the progress lines count only those
   lists. The rest are their mirror images.
 - A figure is turned on its lattice to where it prints largest, and the box around it is centered.
-- A step's printed length is rounded down to a whole micron, and regions are judged at that size.
+- A step's printed length is rounded down to a whole micron, and regions are judged at that size. So a
+  region that's over ten steps wide can lose more than the 0.01 mm that's allowed.
 - Regions are measured to the middle of their lines, which are 0.6 mm thick.
 - The dot's center may be anywhere, on no grid. The dot may touch lines but not cross them, even one
   that juts into the region. It needs only one place in each region.
@@ -71,3 +68,4 @@
 - The chapter and the page number are at the top of a page. A text that's too wide for its place is
   set in smaller type, and a control character in one prints as U+FFFD. A stack of accents is cut off
   before it reaches a figure.
+- Every text is set as part of a left-to-right line, even one in Hebrew or Arabic.
