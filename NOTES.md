@@ -1,42 +1,33 @@
 # Notes
 
-## Open questions about the spec
-- **Can a removed page ever go unnamed?** Only if standard error can't be written, which doesn't stop
-  a run or change its exit code, or if a forced kill or a power cut comes between a removal and its
-  line. A power cut just after the line may bring that page back. Rule 13 can't cover those.
-- **Which steps grow?** A list of length n has the steps 1, 2, … n, as in a classic spirolateral.
-  Only the turns are searched.
-- **Which angle is given?** The one that the turtle turns through, so 120 makes a triangle's corner.
-- **When has a walk closed?** When a round of the list ends where the first began, facing the same
-  way. A walk that does so in one round counts, though it has no rosette's symmetry. Those are rare
-  and rank low, so it takes a very long book to include one.
-- **What's richest?** The most regions times different region shapes. Regions have the same shape if
-  one could be laid on the other, so a large and a small square are two shapes.
-- **How large does a figure print?** It's enlarged to fill a square of 180 mm, or 120 mm on the cover,
-  and its regions are judged at that size. The least width is 5 mm, unless the teacher chooses another.
-
 ## Rules that must always hold
-1. A walk is called closed exactly when repeating its list brings the turtle home.
+1. A walk is called closed exactly when repeating its list brings the turtle home, which is when a round
+   ends where the first began, facing the same way.
 2. Following the recipe on a page draws the figure on that page.
-3. No figure is in the book twice, however it's turned, mirrored or started. The cover's counts.
+3. No figure is twice in a book, or among one search's loose pages, however it's turned, mirrored or
+   started. The cover's counts.
 4. Every region on every page passes two tests. Four times its area divided by its border is at least
    the least width less 0.01 mm, and a round dot of that size fits somewhere in it. The cover is a
    page too. No figure whose regions all pass is called too thin.
 5. In each search the richest figure comes first, and none that passes both tests is left out in favor
    of a poorer one, unless a plan's `cover` or `draw`, or a `best` above, has claimed it.
-6. Every figure fits on its page, and a plan's texts stay on the page and clear of the figure.
-7. The earlier book is never removed before the new one is saved, and each page is saved whole. An
-   interrupted save may leave pages from two books, and so a figure twice, until the command is run
-   again. README.md has to say to do that before printing.
-8. Every page number in a plan's contents and listing is the sheet where that figure prints.
-9. book.html is replaced whole or not at all, and a plan touches nothing else in its folder.
-10. The cover takes one sheet, with the title, the figure and the name line clear of each other.
-11. Every page, loose or in a book, prints on one sheet at the size that its regions were judged at.
-12. Given its figures and texts, a plan with no `cover` line makes exactly the book that it made before
-    there was such a line.
-13. A run reports a page as removed exactly when it has removed it, even if it then fails or is stopped.
+6. Every page, loose or in a book, prints on one sheet, and its figure fits there at the size that its
+   regions were judged at. A plan's texts stay on the page and clear of the figure. On the cover, the
+   title, the figure and the name line are all clear of each other.
+7. Every page number in a plan's contents and listing is the sheet where that figure prints.
+8. Each loose page, and book.html, is saved whole or not at all. A plan touches nothing else in its
+   folder, and no earlier loose page is removed until all the new ones are saved. An interrupted save
+   may leave loose pages from two runs, and so a figure twice, until the command is run again.
+   README.md has to say to do that before printing.
+9. A run reports a page as removed exactly when it has removed it, even if it then fails or is stopped.
+   A removal may go unnamed only if standard error can't be written, or if a forced kill or a power cut
+   comes between the removal and its line. A power cut just after the line may bring that page back.
 
 ## Other rules
+- The angle is the one that the turtle turns through, so 120 makes a triangle's corner.
+- A walk that closes in one round counts, though it has no rosette's symmetry.
+- Regions have the same shape if one could be laid on the other, so a large and a small square are two
+  shapes.
 - Among figures that are the same or equally rich, the shorter list wins, and then left before right.
 - Every recipe that a search finds starts with a left turn, and the progress lines count only those
   lists. The rest are their mirror images.
@@ -52,6 +43,7 @@
   higher-numbered pages, even edited ones, if their title and angle still match their name. A page
   that was renamed stays, and so does everything else in the folder.
 - Ctrl-C, SIGTERM or SIGHUP during a removal stops the run once that page is named.
+- If standard error can't be written, that doesn't stop a run or change its exit code.
 - If no figure can be colored, the earlier pages stay.
 - A plan is UTF-8, with or without a byte order mark, though its comments needn't be. A comment may be
   indented. A # later in a line is ordinary text.
