@@ -120,8 +120,24 @@ test "a figure stays for as long as the dot fits in it" with scenarios {
 test "the defaults are 12 pages and 5 mm" with scenarios {
   set_time_limit(120s)
   with_tool(() => {
-    listing = run_command("60 9").stdout
-    expect listing.lines().size == 12
+    CommandResult { exit_code, stdout: listing, .. } = run_command("60 9")
+    expect exit_code == 0
+    expect listing == """
+      rosette-60-01.svg  LRLLLLL x6  31 regions in 6 shapes, richness 186
+      rosette-60-02.svg  LLLLRRRRL x6  31 regions in 6 shapes, richness 186
+      rosette-60-03.svg  LLLLRLLLR x6  25 regions in 5 shapes, richness 125
+      rosette-60-04.svg  LLRLLLLLL x6  25 regions in 5 shapes, richness 125
+      rosette-60-05.svg  LLRRLLLLL x6  25 regions in 5 shapes, richness 125
+      rosette-60-06.svg  LRRLRRRRR x6  25 regions in 5 shapes, richness 125
+      rosette-60-07.svg  LRRRLRRRR x6  25 regions in 5 shapes, richness 125
+      rosette-60-08.svg  LRRRRRRRR x6  19 regions in 4 shapes, richness 76
+      rosette-60-09.svg  LRLLLLLLL x6  18 regions in 3 shapes, richness 54
+      rosette-60-10.svg  LLLRLLRL x3  10 regions in 4 shapes, richness 40
+      rosette-60-11.svg  LLLLLLR x6  13 regions in 3 shapes, richness 39
+      rosette-60-12.svg  LLLRRRL x6  13 regions in 3 shapes, richness 39
+
+      """
+
     expect [4, 5, 6].filter(mm => run_command("60 9 --min-width {mm}").stdout == listing) == [5]
   })
 }
@@ -192,6 +208,24 @@ test "a wrong command line exits with 2, and names the mistake" with scenarios {
   })
 }
 
+test "--pages is refused even with a good plan" with scenarios {
+  with_tool(() => {
+    ran = follow("title One\nchapter Ours\ndraw 90 L\n", "--pages 3")
+    expect ran.exit_code == 2 and ran.stdout == ""
+    expect ran.stderr.lines()[0].contains("--pages can't be used with a plan")
+    expect read_file("book/book.html") is none
+  })
+}
+
+test "no figure has room for a width over 180 mm" with scenarios {
+  with_tool(() => {
+    ran = run_command("90 3 --min-width 181")
+    expect ran.exit_code == 1 and ran.stdout == ""
+    expect messages_of(ran)
+      == ["rosettes: every figure has a region that's narrower than --min-width"]
+  })
+}
+
 test "with nothing to color it exits with 1, and keeps the earlier book" with scenarios {
   with_tool(() => {
     expect run_command("90 1 --min-width 180").exit_code == 0
@@ -207,7 +241,7 @@ test "with nothing to color it exits with 1, and keeps the earlier book" with sc
 test "a folder that can't be made exits with 3, before the search" with scenarios {
   with_tool(() => {
     ran = run_command("90 3 --out notes.txt")
-    expect ran.exit_code == 3
+    expect ran.exit_code == 3 and ran.stdout == ""
     expect ran.stderr.starts_with("rosettes: \"notes.txt\": ")
   })
 }
@@ -532,6 +566,40 @@ test "the cover's figure is listed first" with scenarios {
     ran = follow(plan_text)
     expect_book(ran, listing)
     expect messages_of(ran) == []
+  })
+}
+
+test "a best passes over the mirror image of the cover's figure" with scenarios {
+  with_tool(() => {
+    plan_text = "title Mirror\ncover 90 RRLLR\nchapter Found\nbest 2 90 5\n"
+    listing = """
+      page 1  90 RRLLR x4  13 regions in 3 shapes, richness 39
+      page 3  90 LLLLR x4  9 regions in 3 shapes, richness 27
+      page 4  90 LRRRR x4  9 regions in 2 shapes, richness 18
+
+      """
+
+    expect_book(follow(plan_text), listing)
+  })
+}
+
+test "a draw may close in one round, or have 24 turns" with scenarios {
+  with_tool(() => {
+    plan_text = """
+      \u{feff}title Odd walks
+      chapter Ours
+      draw 90 LLLRLLLR Mia's #1
+      draw 120 RRRRRRRRRRRRRRRRRRRRRRRL The longest list
+
+      """
+
+    listing = """
+      page 3  90 LLLRLLLR x1  1 region in 1 shape, richness 1
+      page 4  120 RRRRRRRRRRRRRRRRRRRRRRRL x3  85 regions in 14 shapes, richness 1190
+
+      """
+
+    expect_book(follow(plan_text, "--min-width 1"), listing)
   })
 }
 

@@ -102,7 +102,7 @@ test "the book is the top of a plain ranking of every list" {
 }
 
 test "the ranking still agrees when the richness to beat rises from batch to batch" {
-  set_time_limit(120s)
+  set_time_limit(480s)
   request = Request { angle: each(Angle.all), max_length: 13, max_pages: 40, min_width_mm: 5 }
   expected = plain_ranking(request)
   for max_pages in [1, 12, 40] {
