@@ -3,6 +3,7 @@ part choice_proof
 
 import ./figure { Drawing, Figure }
 import ./plan { Best, Cover, Entry, Plan }
+import ./room
 import ./scale { Place }
 import ./search { Request, Tally }
 import ./walk { Recipe }
@@ -88,12 +89,15 @@ pub fn choose(plan: Plan, min_width_mm: Int, after_each_length: fn(Tally)) -> Se
 fn drawn(recipe: Recipe, place: Place, line: Int, min_width_mm: Int) -> Figure {
   proved require min_width_mm >= 1
   claim if succeeds {
-    result.walk.recipe == recipe and can_color(result, place, min_width_mm)
+    result.walk.recipe == recipe and room.may_accept(result, place, min_width_mm)
   }
 
   // A recipe whose figure passes both tests is never refused.
   claim every figure: Figure {
-    if figure.walk.recipe == recipe and has_room(figure, place, min_width_mm) { succeeds }
+    if figure.walk.recipe == recipe
+        and room.must_accept(figure, place, min_width_mm, richer_than: 0) {
+      succeeds
+    }
   }
 
   walk = recipe.closed_walk() else fail Unmet { line, obstacle: :never_closes }

@@ -28,7 +28,7 @@ pub spec fn is_cover_met(chosen: Figure?, wanted: Cover?, min_width_mm: Int) -> 
   cover = wanted else return chosen is none
   chosen is some(figure)
     and figure.walk.recipe == cover.recipe
-    and can_color(figure, :cover, min_width_mm)
+    and room.may_accept(figure, :cover, min_width_mm)
 }
 
 // The entry at this index got what it asked for.
@@ -37,7 +37,7 @@ pub spec fn is_met(selection: Selection, index: Int, min_width_mm: Int) -> Bool 
   match entry.wish {
     :draw(draw) => figures.size == 1
       and figures[0].walk.recipe == draw.recipe
-      and can_color(figures[0], :own_page, min_width_mm)
+      and room.may_accept(figures[0], :own_page, min_width_mm)
     :best(best) => not figures.is_empty()
       and is_ranking(figures, best, min_width_mm)
       and every figure: Figure {
@@ -46,12 +46,6 @@ pub spec fn is_met(selection: Selection, index: Int, min_width_mm: Int) -> Bool 
         }
       }
   }
-}
-
-spec fn can_color(figure: Figure, place: Place, min_width_mm: Int) -> Bool {
-  figure.place == place
-    and figure.has_no_region_under(min_width_mm * 1000 - 10)
-    and figure.nearly_takes_dot(min_width_mm * 1000 - 10)
 }
 
 spec fn is_in_search(recipe: Recipe, best: Best) -> Bool {
@@ -64,7 +58,7 @@ spec fn is_in_search(recipe: Recipe, best: Best) -> Bool {
 spec fn is_ranking(figures: [Figure], best: Best, min_width_mm: Int) -> Bool {
   figures.size <= best.count
     and (every figure in figures {
-      is_in_search(figure.walk.recipe, best) and can_color(figure, :own_page, min_width_mm)
+      is_in_search(figure.walk.recipe, best) and room.may_accept(figure, :own_page, min_width_mm)
     })
     and every later in 0..figures.size {
       every earlier in 0..later { figures[earlier].richness >= figures[later].richness }
@@ -73,15 +67,8 @@ spec fn is_ranking(figures: [Figure], best: Best, min_width_mm: Int) -> Bool {
 
 // A figure that the search has to consider.
 spec fn is_candidate(figure: Figure, best: Best, min_width_mm: Int) -> Bool {
-  is_in_search(figure.walk.recipe, best) and has_room(figure, :own_page, min_width_mm)
-}
-
-// It encloses something, and no region is more than 0.01 mm under the least width by either test.
-spec fn has_room(figure: Figure, place: Place, min_width_mm: Int) -> Bool {
-  figure.place == place
-    and figure.richness > 0
-    and figure.has_no_region_under(min_width_mm * 1000 - 10)
-    and figure.takes_dot(min_width_mm * 1000 - 10)
+  is_in_search(figure.walk.recipe, best)
+    and room.must_accept(figure, :own_page, min_width_mm, richer_than: 0)
 }
 
 // The cover or a `draw` anywhere has the drawing, or the entry at this index does, or one above it.

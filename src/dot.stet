@@ -6,7 +6,7 @@ part dot_proof
 
 import ./lattice { Edge, Lattice, Point, Triangle }
 import ./regions { Region }
-import ./scale { Fit, allowance_microns, microns_per_mm }
+import ./scale { Fit }
 
 // Lengths here are whole ticks, which are small enough that halving a step stays exact.
 const ticks_per_micron = 1 << 40
@@ -15,16 +15,13 @@ const ticks_per_micron = 1 << 40
 // ends the quartering when a dot fits exactly, at a center that no corner ever lands on.
 const slack = 1 << 20
 
-// The dot is 0.01 mm under the least width.
-pub fn fits_in(region: Region, lattice: Lattice, fit: Fit, min_width_mm: Int) -> Bool {
-  claim if result {
-    nearly_has_room(region, lattice, fit, min_width_mm * 1000 - 10)
-  }
-
-  claim if has_room(region, lattice, fit, min_width_mm * 1000 - 10) { result }
+// Looks for a place for a dot that's this many microns across.
+pub fn finds_place(region: Region, lattice: Lattice, fit: Fit, microns: Int) -> Bool {
+  claim if result { nearly_fits(region, lattice, fit, microns) }
+  claim if fits(region, lattice, fit, microns) { result }
 
   step = fit.step_microns * ticks_per_micron
-  width = (min_width_mm * microns_per_mm - allowance_microns) * ticks_per_micron
+  width = microns * ticks_per_micron
   border = Border { lattice, edges: region.border, step }
   region.triangles().any(triangle => border.has_center_in(enlarged(triangle, step), width))
 }

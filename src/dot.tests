@@ -4,13 +4,10 @@ import ./samples { ShortList, walk_of }
 import ./scale
 import ./walk { Angle, Recipe }
 
-fn fits_at(region: Region, lattice: Lattice, step_microns: Int, min_width_mm: Int) -> Bool {
-  fits_in(region, lattice, Fit { heading: 0, step_microns }, min_width_mm)
-}
-
-// Whether this is the shortest step at which the region has room for a dot of 9.99 mm.
+// Whether this is the shortest step at which the region takes a dot of 9.99 mm.
 fn needs_step(region: Region, lattice: Lattice, microns: Int) -> Bool {
-  fits_at(region, lattice, microns, 10) and not fits_at(region, lattice, microns - 1, 10)
+  finds_place(region, lattice, Fit { heading: 0, step_microns: microns }, 9990)
+    and not finds_place(region, lattice, Fit { heading: 0, step_microns: microns - 1 }, 9990)
 }
 
 // The region inside these corners, on the square lattice.
@@ -27,7 +24,7 @@ fn inside(corners: [(Int, Int)]) -> Region {
   Region { cells: 0, border }
 }
 
-test "the dot is 0.01 mm under the least width, and may touch both sides of a strip" {
+test "the dot may touch both sides of a strip" {
   expect needs_step(inside([(0, 0), (50, 0), (50, 1), (0, 1)]), :square, 9990)
   expect needs_step(inside([(0, 0), (3, 0), (3, 50), (0, 50)]), :square, 3330)
 }
@@ -79,8 +76,9 @@ test "as many regions take the dot as a compass finds" (
     }
   }))
 
-  steps = F64(min_width_mm * 1000 - 10) / F64(fit.step_microns)
-  expect enclosed_by(walk).list().count(region => fits_in(region, lattice, fit, min_width_mm))
+  microns = min_width_mm * 1000 - 10
+  steps = F64(microns) / F64(fit.step_microns)
+  expect enclosed_by(walk).list().count(region => finds_place(region, lattice, fit, microns))
     == outline.regions().count(region => region.fits_dot(steps))
 }
 

@@ -2,16 +2,16 @@
 part of dot
 
 // A dot this many microns across fits in the region.
-pub spec fn has_room(region: Region, lattice: Lattice, fit: Fit, microns: Int) -> Bool {
-  has_room_in_ticks(region, lattice, fit.step_microns * (1 << 40), microns * (1 << 40))
+pub spec fn fits(region: Region, lattice: Lattice, fit: Fit, microns: Int) -> Bool {
+  fits_in_ticks(region, lattice, fit.step_microns * (1 << 40), microns * (1 << 40))
 }
 
 // The same, for a dot that's smaller by under a millionth of a micron.
-pub spec fn nearly_has_room(region: Region, lattice: Lattice, fit: Fit, microns: Int) -> Bool {
-  has_room_in_ticks(region, lattice, fit.step_microns * (1 << 40), microns * (1 << 40) - (1 << 20))
+pub spec fn nearly_fits(region: Region, lattice: Lattice, fit: Fit, microns: Int) -> Bool {
+  fits_in_ticks(region, lattice, fit.step_microns * (1 << 40), microns * (1 << 40) - (1 << 20))
 }
 
-spec fn has_room_in_ticks(region: Region, lattice: Lattice, step: Int, width: Int) -> Bool {
+spec fn fits_in_ticks(region: Region, lattice: Lattice, step: Int, width: Int) -> Bool {
   opaque
 
   any triangle in region.triangles() {

@@ -1,7 +1,7 @@
 // A closed walk that's fit to color, and how rich it is.
-import ./dot
 import ./lattice { Lattice }
 import ./regions { Region, enclosed_by }
+import ./room
 import ./scale { Fit, Place }
 import ./shape { Shape, equal_when_congruent, is_congruent, sums_of }
 import ./walk { Walk }
@@ -37,19 +37,6 @@ pub proof fn same_when_congruent(a: Figure, b: Figure, lattice: Lattice) {
   equal_when_congruent(lattice, a.walk.edges(), b.walk.edges())
 }
 
-pub spec fn Figure.has_no_region_under(self, microns: Int) -> Bool {
-  every region in @regions { scale.is_as_wide_as(region, @walk.lattice(), @fit, microns) }
-}
-
-pub spec fn Figure.takes_dot(self, microns: Int) -> Bool {
-  every region in @regions { dot.has_room(region, @walk.lattice(), @fit, microns) }
-}
-
-// To within a billionth of a millimeter.
-pub spec fn Figure.nearly_takes_dot(self, microns: Int) -> Bool {
-  every region in @regions { dot.nearly_has_room(region, @walk.lattice(), @fit, microns) }
-}
-
 // Returns none if any region would print too small to color, or if the figure isn't rich enough.
 pub fn Figure.of(
   walk: Walk,
@@ -62,18 +49,14 @@ pub fn Figure.of(
   }
 
   claim if result is some(figure) and min_width_mm >= 1 {
-    figure.has_no_region_under(min_width_mm * 1000 - 10)
-      and figure.nearly_takes_dot(min_width_mm * 1000 - 10)
+    room.may_accept(figure, place, min_width_mm)
   }
 
   // The shortcuts never refuse a figure that's rich enough and passes both tests.
   claim if result is none and min_width_mm >= 0 {
     every figure: Figure {
-      if figure.walk == walk
-          and figure.place == place
-          and figure.has_no_region_under(min_width_mm * 1000 - 10)
-          and figure.takes_dot(min_width_mm * 1000 - 10) {
-        figure.richness <= richer_than
+      if figure.walk == walk {
+        not room.must_accept(figure, place, min_width_mm, richer_than)
       }
     }
   }
@@ -82,7 +65,7 @@ pub fn Figure.of(
   fit = scale.best_fit(lattice, walk.corners(), place)
   var regions = List<Region>()
   for region in enclosed_by(walk) {
-    if not scale.can_color(region, lattice, fit, min_width_mm) { return none }
+    if not room.passes_area_test(region, lattice, fit, min_width_mm) { return none }
     regions.push(region)
   }
 
@@ -94,7 +77,10 @@ pub fn Figure.of(
   if richness <= richer_than { return none }
 
   // Trying the dot comes last, since few figures get this far.
-  if not regions.all(region => dot.fits_in(region, lattice, fit, min_width_mm)) { return none }
+  if not regions.all(region => room.passes_dot_test(region, lattice, fit, min_width_mm)) {
+    return none
+  }
+
   Figure { walk, place, shape: Shape(lattice, walk.edges()), fit, regions, shape_count, richness }
 }
 

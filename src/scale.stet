@@ -1,14 +1,9 @@
-// How large a figure prints, and so whether its regions can be colored.
+// How large a figure prints.
 //
 // Lengths on paper are whole microns, so that equal figures get the same verdict even at the limit.
 import ./lattice { Heading, Lattice, Point, Span }
-import ./regions { Region }
 
 pub const microns_per_mm = 1000
-
-// How far under the least width a region may be, by either test, so that rounding a step down
-// doesn't lose a figure.
-pub const allowance_microns = 10
 
 // Where a figure prints, and the side of the square that it's enlarged to fill there.
 pub table Place | frame_mm: Int {
@@ -81,35 +76,5 @@ pub spec fn fits_frame(
     every b in points {
       max(a.x - b.x, a.y - b.y) * step_microns <= side_microns * million
     }
-  }
-}
-
-// A region's width is four times its area divided by its border. For a square, a triangle or a
-// hexagon that's the largest dot that fits inside. Unlike area alone, it catches a long sliver.
-pub fn can_color(region: Region, lattice: Lattice, fit: Fit, min_width_mm: Int) -> Bool {
-  // A region passes exactly when it's no more than 0.01 mm under the least width.
-  claim if min_width_mm >= 1 and result {
-    is_as_wide_as(region, lattice, fit, min_width_mm * 1000 - 10)
-  }
-
-  claim if is_as_wide_as(region, lattice, fit, min_width_mm * 1000 - 10) { result }
-
-  room = i128(region.cells) * fit.step_microns
-  needed = (i128(min_width_mm) * microns_per_mm - allowance_microns) * region.border.size
-  match lattice {
-    :square => 4 * room >= needed
-    // The first comparison turns away a width that's too large to square.
-    :triangular => 2 * room >= needed and 3 * room * room >= needed * needed
-  }
-}
-
-// The width with no rounding. A triangular cell's area is a quarter of the square root of 3, so
-// there both sides are squared.
-pub spec fn is_as_wide_as(region: Region, lattice: Lattice, fit: Fit, microns: Int) -> Bool {
-  room = region.cells * fit.step_microns
-  needed = microns * region.border.size
-  match lattice {
-    :square => 4 * room >= needed
-    :triangular => room >= 0 and 3 * room * room >= needed * needed
   }
 }

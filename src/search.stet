@@ -4,6 +4,7 @@ part search_proof
 import parallel
 import ./book { Book, PageCount }
 import ./figure { Drawing, Figure }
+import ./room
 import ./walk { Angle, Recipe, Turn }
 
 pub data Request {
@@ -121,10 +122,8 @@ fn Request.is_taken(self, figure: Figure) -> Bool { @taken.has(figure.drawing())
 pub spec fn Request.allows(self, book: Book) -> Bool {
   book.max_pages == @max_pages and every figure in book.figures {
     @covers(figure.walk.recipe)
-      and figure.place is :own_page
       and not @is_taken(figure)
-      and figure.has_no_region_under(@min_width_mm * 1000 - 10)
-      and figure.nearly_takes_dot(@min_width_mm * 1000 - 10)
+      and room.may_accept(figure, :own_page, @min_width_mm)
   }
 }
 
@@ -146,11 +145,8 @@ spec fn Request.is_judged(self, book: Book, recipe: Recipe) -> Bool {
 
   every figure: Figure {
     if figure.walk.recipe == recipe
-        and figure.place is :own_page
         and not @is_taken(figure)
-        and figure.richness > 0
-        and figure.has_no_region_under(@min_width_mm * 1000 - 10)
-        and figure.takes_dot(@min_width_mm * 1000 - 10) {
+        and room.must_accept(figure, :own_page, @min_width_mm, richer_than: 0) {
       book.accounts_for(figure)
     }
   }
