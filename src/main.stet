@@ -49,7 +49,7 @@ const default_pages = 12
 // Only these save a book, so their claims cover every page.
 claim never uses files except [run, run_plan]
 
-fn main() -> u8 {
+pub fn main() -> u8 {
   options = cli.read<Options>("rosettes") catch e {
     // The two operands are only optional to make way for `plan`.
     if e.reason is :too_many and e.command == "" {
