@@ -25,10 +25,25 @@ pub fn messages_of(ran: CommandResult) -> List<Text> {
   ran.stderr.lines().filter(line => not line.starts_with("length ")).map(line => copy line)
 }
 
-// Each listed figure has to be on the sheet that the listing gives, and the last on the last.
-pub fn expect_book(ran: CommandResult, listing: Str, folder: Str = "book") {
+// The pages of the book that a plan saved.
+pub fn saved_book(folder: Str = "book") -> List<Text> {
+  pages_of(read_file("{folder}/book.html") else panic("the book wasn't saved"))
+}
+
+// Follows a plan that should succeed, with just this listing and these warnings. Each listed figure
+// has to be on the sheet that the listing gives, and the last on the last.
+pub fn expect_book(
+  plan_text: Str,
+  listing: Str,
+  options: Str = "",
+  folder: Str = "book",
+  warnings: [Text] = [],
+) {
+  ran = follow(plan_text, options)
   expect ran.exit_code == 0 and ran.stdout == listing
-  pages = pages_of(read_file("{folder}/book.html") else panic("the book wasn't saved"))
+  expect messages_of(ran) == warnings
+
+  pages = saved_book(folder)
   for line in listing.lines() {
     [_, number, degrees, letters, ..] = line.words().list() else panic("the line is too short")
     svg = pages[(number.to_int() else panic("the line has no page")) - 1]

@@ -119,21 +119,19 @@ test "a draw is held to --min-width" with scenarios {
 }
 
 test "a draw and a best may be just wide enough" with scenarios {
-  with_tool(() => {
-    plan_text = "title Crayons\nchapter Ours\ndraw 120 LRLRRLLL Mia\nchapter Found\nbest 6 120 8\n"
-    listing = """
-      page 3  120 LRLRRLLL x3  25 regions in 5 shapes, richness 125
-      page 4  120 LLLRLLLR x3  27 regions in 5 shapes, richness 135
-      page 5  120 LRLRRRL x3  31 regions in 4 shapes, richness 124
-      page 6  120 LRRLRRRR x3  19 regions in 6 shapes, richness 114
-      page 7  120 LRLLLLL x3  25 regions in 4 shapes, richness 100
-      page 8  120 LRLLRRL x3  22 regions in 4 shapes, richness 88
-      page 9  120 LRRRRL x3  21 regions in 4 shapes, richness 84
+  plan_text = "title Crayons\nchapter Ours\ndraw 120 LRLRRLLL Mia\nchapter Found\nbest 6 120 8\n"
+  listing = """
+    page 3  120 LRLRRLLL x3  25 regions in 5 shapes, richness 125
+    page 4  120 LLLRLLLR x3  27 regions in 5 shapes, richness 135
+    page 5  120 LRLRRRL x3  31 regions in 4 shapes, richness 124
+    page 6  120 LRRLRRRR x3  19 regions in 6 shapes, richness 114
+    page 7  120 LRLLLLL x3  25 regions in 4 shapes, richness 100
+    page 8  120 LRLLRRL x3  22 regions in 4 shapes, richness 88
+    page 9  120 LRRRRL x3  21 regions in 4 shapes, richness 84
 
-      """
+    """
 
-    expect_book(follow(plan_text, "--min-width 10"), listing)
-  })
+  with_tool(() => expect_book(plan_text, listing, "--min-width 10"))
 }
 
 test "a draw that's only a little past the allowance is refused" with scenarios {
@@ -158,14 +156,12 @@ test "a cover is held to --min-width at its own size" with scenarios {
 }
 
 test "a cover may be just wide enough" with scenarios {
-  with_tool(() => {
-    plan_text = "title Just wide enough\ncover 120 LLLLRRLL\nchapter Ours\nbest 1 90 5\n"
-    listing = """
-      page 1  120 LLLLRRLL x3  13 regions in 5 shapes, richness 65
-      page 3  90 LLRRL x4  13 regions in 3 shapes, richness 39
+  plan_text = "title Just wide enough\ncover 120 LLLLRRLL\nchapter Ours\nbest 1 90 5\n"
+  listing = """
+    page 1  120 LLLLRRLL x3  13 regions in 5 shapes, richness 65
+    page 3  90 LLRRL x4  13 regions in 3 shapes, richness 39
 
-      """
+    """
 
-    expect_book(follow(plan_text), listing)
-  })
+  with_tool(() => expect_book(plan_text, listing))
 }

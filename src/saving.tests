@@ -2,9 +2,12 @@
 import server/scenarios { check_concurrent, read_file, run_command, write_file }
 import ./harness { follow, messages_of, square_plan, with_tool }
 
-fn saved_pages() -> List<Text?> {
-  List.filled_by(3, index => read_file("book/rosette-90-0{index + 1}.svg"))
+// The names of the first few loose pages for 90 degrees.
+fn page_names(count: Size) -> List<Text> {
+  List.filled_by(count, index => "rosette-90-0{index + 1}.svg")
 }
+
+fn saved_pages() -> List<Text?> { page_names(3).map(name => read_file("book/{name}")) }
 
 test "--out makes the folder that it names" with scenarios {
   with_tool(() => {
@@ -21,7 +24,7 @@ test "a folder is the same one however its path is spelled" with scenarios {
     expect follow(square_plan, "--out {out}") == follow(square_plan, "--out plain")
 
     expect read_file("a/rosette-90-01.svg") is not none
-    for name in List.filled_by(5, index => "rosette-90-0{index + 1}.svg") + ["book.html"] {
+    for name in page_names(5) + ["book.html"] {
       expect read_file("a/{name}") == read_file("plain/{name}")
     }
   })
@@ -130,8 +133,7 @@ test "a page is named even if its removal can't be synced" with scenarios {
     scenarios.set_disk_fault(:error_after(each(0..10)), optional: true)
     messages = messages_of(run_command("90 1"))
 
-    names = List.filled_by(5, index => "rosette-90-0{index + 1}.svg")
-    gone = names.filter(name => read_file("book/{name}") is none)
+    gone = page_names(5).filter(name => read_file("book/{name}") is none)
     expect messages.filter(line => line.starts_with("rosettes: removed "))
       == gone.map(name => "rosettes: removed {name}")
   })
