@@ -132,7 +132,7 @@ fn richest(
 
   Best { count, angle, max_length } = best
   request = Request { angle, max_length, max_pages: count, min_width_mm, taken }
-  search.make_book(request, after_each_length).figures
+  search.rank_figures(request, after_each_length).figures
 }
 
 // Gives the entry at this index its figures, which no other entry may then have.

@@ -96,7 +96,7 @@ fn plain_choice(cover: Cover?, entries: [Entry]) -> (List<List<Figure>>, Int?) {
         :draw(draw) => (1, [draw.recipe].filter_map(it => Figure.of(try it.closed_walk(), 5)))
         :best(Best { count, angle, max_length }) => {
           request = Request { angle, max_length, max_pages: 1000, min_width_mm: 5 }
-          (Int(count), search.make_book(request, _ => {}).figures)
+          (Int(count), search.rank_figures(request, _ => {}).figures)
         }
       }
 

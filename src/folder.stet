@@ -1,9 +1,9 @@
-// Saves a search's book as one file for each page, and a plan's as one file.
+// Saves a search's ranking as loose pages, with a file for each, or a plan's book as one file.
 import file_details
 import io
 import sockets
 import tasks
-import ./book { Book }
+import ./ranking { Ranking }
 import ./document
 import ./layout { Layout }
 import ./page
@@ -13,11 +13,11 @@ pub fn page_name(angle: Angle, number: Int) -> Text {
   "rosette-{angle.degrees}-{number.zero_pad(2)}.svg"
 }
 
-// Replaces the folder's book for this angle. A page left over from a longer book could repeat one
-// of the new figures, so those are removed.
-pub fn save_book(folder: Path, angle: Angle, book: Book) {
+// Replaces the folder's pages for this angle. A page left over from a longer ranking could repeat
+// one of the new figures, so those are removed.
+pub fn save_loose_pages(folder: Path, angle: Angle, ranking: Ranking) {
   claim if succeeds {
-    io.save.calls.size == book.figures.size
+    io.save.calls.size == ranking.figures.size
       and io.save never failed
       and io.read never failed
       and io.remove never failed
@@ -25,9 +25,9 @@ pub fn save_book(folder: Path, angle: Angle, book: Book) {
 
   claim before io.remove(path, _) { last is_saved_page(path, _, _) returned true }
 
-  // Nothing of the earlier book is removed until all of the new one is saved.
+  // No earlier page is removed until all the new ones are saved.
   claim before io.remove(_, _) {
-    io.save.calls.size == book.figures.size and io.save never failed
+    io.save.calls.size == ranking.figures.size and io.save never failed
   }
 
   // Each removal gets a line on standard error, even if the run then fails, and nothing else does.
@@ -35,14 +35,16 @@ pub fn save_book(folder: Path, angle: Angle, book: Book) {
 
   // `io.lock` would need a slash after the folder, and a path that ends in `/.` can't take one.
   _lock = io.Folder.open_to_edit(folder).lock()
-  for index, figure in book.figures {
+  for index, figure in ranking.figures {
     io.save("{folder}/{page_name(angle, index + 1)}", page.render(figure, index + 1))
   }
 
   for name in io.list_names(folder) {
     number = page_number(angle, name) else continue
     path: Path = "{folder}/{name}"
-    if number > book.figures.size and is_saved_page(path, angle, number) { remove_page(path, name) }
+    if number > ranking.figures.size and is_saved_page(path, angle, number) {
+      remove_page(path, name)
+    }
   }
 }
 

@@ -11,8 +11,8 @@ data Keepsake { angle: Angle, number: Number, kind: Kind }
 type Number = Int where 0 <= it <= 12
 type Kind = file(List<u8>) | page_from(Angle, Pages) | folder | link
 
-fn book_of(angle: Angle, max_pages: Pages) -> Book {
-  search.make_book(Request { angle, max_length: 5, max_pages, min_width_mm: 5 }, _ => {})
+fn ranking_of(angle: Angle, max_pages: Pages) -> Ranking {
+  search.rank_figures(Request { angle, max_length: 5, max_pages, min_width_mm: 5 }, _ => {})
 }
 
 fn Keepsake.put(self) {
@@ -20,7 +20,7 @@ fn Keepsake.put(self) {
   io.remove_tree(path)
   match @kind {
     :file(bytes) => io.save(path, bytes)
-    :page_from(angle, number) => io.save(path, page.render(book_of(angle, 1).figures[0], number))
+    :page_from(angle, number) => io.save(path, page.render(ranking_of(angle, 1).figures[0], number))
     :folder => io.make_folders(path)
     :link => file_details.make_symlink("elsewhere.svg", path)
   }
@@ -31,14 +31,14 @@ fn Keepsake.is_page(self) -> Bool {
   @kind is :page_from(angle, number) and angle == @angle and number == @number
 }
 
-test "only the earlier book's pages go" (
+test "only the earlier run's pages go" (
   angle: Angle,
   earlier: Pages,
   later: Pages,
   keepsakes: List<Keepsake>,
 ) {
   io.make_folders("book")
-  save_book("book", angle, book_of(angle, earlier))
+  save_loose_pages("book", angle, ranking_of(angle, earlier))
 
   new_names = List.filled_by(later, index => page_name(angle, index + 1))
   var kept = Map<Text, system.Stat>()
@@ -52,7 +52,7 @@ test "only the earlier book's pages go" (
     kept[name] = entry.stat
   }
 
-  save_book("book", angle, book_of(angle, later))
+  save_loose_pages("book", angle, ranking_of(angle, later))
   expect io.list_names("book") == (new_names + kept.keys()).sorted()
   for entry in io.list("book") {
     if kept.get(entry.name) is some(stat) { expect entry.stat == stat }
@@ -62,12 +62,12 @@ test "only the earlier book's pages go" (
 // Standard error may fail too, so this looks at what's sent there, and not at what arrives.
 test "whatever fails, just the pages that are gone are named" {
   io.make_folders("book")
-  save_book("book", :quarter, book_of(:quarter, 4))
+  save_loose_pages("book", :quarter, ranking_of(:quarter, 4))
   earlier = io.list_names("book")
 
-  shorter = book_of(:quarter, 1)
+  shorter = ranking_of(:quarter, 1)
   simulate(() => {
-    save_book("book", :quarter, shorter) catch _ {}
+    save_loose_pages("book", :quarter, shorter) catch _ {}
   })
 
   gone = earlier.filter(name => not io.exists("book/{name}"))

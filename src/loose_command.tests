@@ -34,7 +34,7 @@ test "README.md's example prints what's shown there" with scenarios {
   })
 }
 
-test "with nothing to color it exits with 1, and keeps the earlier book" with scenarios {
+test "with nothing to color it exits with 1, and keeps the earlier pages" with scenarios {
   with_tool(() => {
     expect run_command("90 1 --min-width 180").exit_code == 0
     expect run_command("90 1 --min-width {each(181, Int.max_value())}") == CommandResult {

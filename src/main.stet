@@ -3,10 +3,10 @@
 import cli
 import io
 import system
-import ./book { PageCount }
+import ./ranking { FigureCount }
 import ./choice { Choice }
 import ./figure { Figure }
-import ./folder { page_name, save_book, save_document }
+import ./folder { page_name, save_loose_pages, save_document }
 import ./layout { Layout }
 import ./plan
 import ./search { Request, Tally }
@@ -20,8 +20,8 @@ data Options {
   angle: Int?,            // degrees in each turn: 60, 90 or 120
   max_length: Positive?,  // the longest list of steps to try; each one more doubles the time
   command: Command?,
-  out: cli.File?,     // the folder for the SVG pages or book.html (default: book)
-  pages: PageCount?,  // the most loose pages to keep (default: 12); not for a plan
+  out: cli.File?,       // the folder for the SVG pages or book.html (default: book)
+  pages: FigureCount?,  // the most loose pages to keep (default: 12); not for a plan
   // in mm; each region must fit a dot this wide, and not be mostly thinner, to within 0.01 mm
   min_width: Positive = 5,
 }
@@ -46,7 +46,7 @@ type Positive = Int where it >= 1
 
 const default_pages = 12
 
-// Only these save a book, so their claims cover every page.
+// Only these save anything, so their claims cover every page.
 claim never uses files except [run, run_plan]
 
 pub fn main() -> u8 {
@@ -84,25 +84,25 @@ pub fn main() -> u8 {
 fn refuse(reason: LogLine) -> u8 { cli.report(cli.invalid("rosettes", reason)) }
 
 fn run(request: Request, out: Path) -> u8 {
-  // What's saved is the whole search's book, and an empty one never replaces earlier pages.
-  claim before save_book(_, angle, book) {
+  // What's saved is the whole search's ranking, and an empty one never replaces earlier pages.
+  claim before save_loose_pages(_, angle, ranking) {
     angle == request.angle
-      and not book.figures.is_empty()
-      and request.allows(book)
-      and request.is_searched(book, request.max_length)
+      and not ranking.figures.is_empty()
+      and request.allows(ranking)
+      and request.is_searched(ranking, request.max_length)
   }
 
-  claim never uses files except [io.make_folders, save_book]
-  claim if succeeds and result == 0 { save_book returned _ }
+  claim never uses files except [io.make_folders, save_loose_pages]
+  claim if succeeds and result == 0 { save_loose_pages returned _ }
 
   io.make_folders(out)  // A bad folder should be reported before a long search.
-  book = search.make_book(request, show_progress)
-  if book.figures.is_empty() {
+  ranking = search.rank_figures(request, show_progress)
+  if ranking.figures.is_empty() {
     return io.report(1, "rosettes: every figure has a region that's narrower than --min-width")
   }
 
-  save_book(out, request.angle, book)
-  for index, figure in book.figures {
+  save_loose_pages(out, request.angle, ranking)
+  for index, figure in ranking.figures {
     Console.print("{page_name(request.angle, index + 1)}  {summary(figure)}")
   }
 

@@ -1,4 +1,4 @@
-// Draws one page of the book as SVG: the figure to color, and under it the recipe. Units are mm.
+// Draws a figure's page as SVG: the figure to color, and under it the recipe. Units are mm.
 import markup
 import ./figure { Figure }
 import ./lattice { Span }
@@ -60,7 +60,7 @@ pub fn outline(figure: Figure, center_y: F64) -> Html {
     """
 }
 
-// Whether the text says that it's this page of a book for this angle, as `render` makes it say.
+// Whether the text says that it's this loose page for this angle, as `render` makes it say.
 pub fn is_page(svg: [u8], angle: Angle, number: Int) -> Bool {
   svg.contains("<title>Rosette {number}</title>") and svg.contains("then turn {angle.degrees}°")
 }

@@ -1,6 +1,6 @@
 // Reads a teacher's plan for a whole book.
 import unicode
-import ./book { PageCount }
+import ./ranking { FigureCount }
 import ./walk { Angle, Recipe, Turn }
 
 const max_characters = 40
@@ -23,7 +23,7 @@ pub data Chapter { line: Int, title: Text }
 
 pub type Wish = draw(Draw) | best(Best)
 pub data Draw { recipe: Recipe, name: Text? }
-pub data Best { count: PageCount, angle: Angle, max_length: Int }
+pub data Best { count: FigureCount, angle: Angle, max_length: Int }
 
 pub table Mistake | reason: LogLine {
   not_utf8        | "this isn't UTF-8 text"

@@ -47,7 +47,7 @@ test "a page that can't be saved exits with 3, and nothing is listed" with scena
   })
 }
 
-test "a full disk exits with 3, and keeps the earlier book" with scenarios {
+test "a full disk exits with 3, and keeps the earlier pages" with scenarios {
   with_tool(() => {
     expect run_command("90 3 --pages 3").exit_code == 0
     earlier = saved_pages()
@@ -59,7 +59,7 @@ test "a full disk exits with 3, and keeps the earlier book" with scenarios {
   })
 }
 
-test "whatever stops a run, each page is whole, and another run mends the book" with scenarios {
+test "whatever stops a run, each page is whole, and another run mends the set" with scenarios {
   with_tool(() => {
     expect run_command("90 5 --pages 2").exit_code == 0
     wanted = saved_pages()
@@ -71,7 +71,7 @@ test "whatever stops a run, each page is whole, and another run mends the book" 
       expect saved == wanted[index] or (ran.exit_code != 0 and saved == earlier[index])
     }
 
-    // The earlier book's last page only goes once the new book is all there.
+    // The earlier run's last page only goes once the new pages are all there.
     expect saved_pages()[2] is not none or saved_pages() == wanted
 
     expect run_command("90 5 --pages 2").exit_code == 0
@@ -83,7 +83,7 @@ test "two runs at once don't mix their pages" with scenarios {
   with_tool(() => check_concurrent("90 3 --pages 3", "90 5 --pages 2 {each("", "--out book/.")}"))
 }
 
-test "a shorter book replaces a longer one, and leaves other files alone" with scenarios {
+test "a shorter set of pages replaces a longer one, and leaves other files alone" with scenarios {
   with_tool(() => {
     others = ["rosette-60-03.svg", "rosette-90-3.svg", "rosette-90-03", "my-rosette-90-03.svg"]
     expect run_command("90 3 --pages 3").exit_code == 0
@@ -97,7 +97,7 @@ test "a shorter book replaces a longer one, and leaves other files alone" with s
   })
 }
 
-test "a page that was renamed to keep it outlasts the next book" with scenarios {
+test "a page that was renamed to keep it outlasts the next run" with scenarios {
   with_tool(() => {
     expect run_command("90 5 --pages 1").exit_code == 0
     favorite = read_file("book/rosette-90-01.svg") else panic("the page wasn't saved")

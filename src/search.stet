@@ -2,7 +2,7 @@
 part search_proof
 
 import parallel
-import ./book { Book, PageCount }
+import ./ranking as ranking { Ranking, FigureCount }
 import ./figure { Drawing, Figure }
 import ./room
 import ./walk { Angle, Recipe, Turn }
@@ -10,7 +10,7 @@ import ./walk { Angle, Recipe, Turn }
 pub data Request {
   angle: Angle,
   max_length: Int,
-  max_pages: PageCount,
+  max_pages: FigureCount,
   min_width_mm: Int,
   taken: [Drawing] = [],  // these are passed over, and use up no page
 } where min_width_mm >= 1
@@ -21,30 +21,33 @@ pub data Tally { length: Int, tried: Int = 0, closed: Int = 0 }
 // Enough to keep every core busy, and few enough that memory doesn't grow with the search.
 const batch_size = 512
 
-pub fn make_book(request: Request, after_each_length: fn(Tally)) -> Book {
+pub fn rank_figures(request: Request, after_each_length: fn(Tally)) -> Ranking {
   // Each figure has the angle and a length that were asked for, can be colored, and isn't taken.
   claim request.allows(result)
 
   // No list that starts with a left turn is missed, for all the batching and shortcuts.
   claim request.is_searched(result, request.max_length)
 
-  var book = Book(request.max_pages)
-  for length in 1..=request.max_length { after_each_length(try_length(edit book, request, length)) }
-  book
+  var ranking = Ranking(request.max_pages)
+  for length in 1..=request.max_length {
+    after_each_length(try_length(edit ranking, request, length))
+  }
+
+  ranking
 }
 
-fn try_length(edit book: Book, request: Request, length: Int) -> Tally {
-  proved require request.allows(book), 1 <= length <= request.max_length
-  proved require request.is_searched(book, length - 1)
-  claim request.allows(book) and request.is_searched(book, length)
+fn try_length(edit ranking: Ranking, request: Request, length: Int) -> Tally {
+  proved require request.allows(ranking), 1 <= length <= request.max_length
+  proved require request.is_searched(ranking, length - 1)
+  claim request.allows(ranking) and request.is_searched(ranking, length)
 
   var recipe = Recipe { angle: request.angle, turns: List.filled(length, Turn.left) }
   var tally = Tally { length }, batch = List<Recipe>()
   loop {
-    invariant request.allows(book) and request.is_searched(book, length - 1)
+    invariant request.allows(ranking) and request.is_searched(ranking, length - 1)
     invariant request.covers(recipe) and recipe.turns.size == length
     invariant every waiting in batch { request.covers(waiting) }
-    invariant request.has_tried(book, batch, length, rank(recipe.turns))
+    invariant request.has_tried(ranking, batch, length, ordinal(recipe.turns))
 
     tally.tried += 1
     if recipe.rounds_to_close() is not none {
@@ -52,12 +55,12 @@ fn try_length(edit book: Book, request: Request, length: Int) -> Tally {
       batch.push(recipe)
     }
 
-    if batch.size == batch_size { offer_all(edit book, replace(edit batch, []), request) }
+    if batch.size == batch_size { offer_all(edit ranking, replace(edit batch, []), request) }
 
     if not advance(edit recipe.turns) { break }
   }
 
-  offer_all(edit book, batch, request)
+  offer_all(edit ranking, batch, request)
   tally
 }
 
@@ -67,7 +70,7 @@ fn try_length(edit book: Book, request: Request, length: Int) -> Tally {
 fn advance(edit turns: [Turn]) -> Bool {
   proved require turns.first() is some(:left)
   claim turns.first() is some(:left)
-  claim if result { rank(turns) == rank(old turns) + 1 }
+  claim if result { ordinal(turns) == ordinal(old turns) + 1 }
   claim if not result { is_last(old turns) }
 
   for index in reverse 1..turns.size {
@@ -84,15 +87,15 @@ fn advance(edit turns: [Turn]) -> Bool {
   false
 }
 
-fn offer_all(edit book: Book, recipes: [Recipe], request: Request) {
-  proved require request.allows(book), every recipe in recipes { request.covers(recipe) }
-  claim request.allows(book)
-  claim every recipe in recipes { request.is_judged(book, recipe) }
+fn offer_all(edit ranking: Ranking, recipes: [Recipe], request: Request) {
+  proved require request.allows(ranking), every recipe in recipes { request.covers(recipe) }
+  claim request.allows(ranking)
+  claim every recipe in recipes { request.is_judged(ranking, recipe) }
   claim every recipe: Recipe {
-    if request.is_judged(old book, recipe) { request.is_judged(book, recipe) }
+    if request.is_judged(old ranking, recipe) { request.is_judged(ranking, recipe) }
   }
 
-  richer_than = book.richness_to_beat()
+  richer_than = ranking.richness_to_beat()
   figures = parallel.map(recipes, recipe => {
     walk = recipe.closed_walk() else panic("only recipes that close are batched")
     Figure.of(walk, request.min_width_mm, richer_than)
@@ -100,27 +103,27 @@ fn offer_all(edit book: Book, recipes: [Recipe], request: Request) {
 
   spec results = figures
   prove every i in 0..recipes.size {
-    if results[i] is none { request.is_judged(book, recipes[i]) }
+    if results[i] is none { request.is_judged(ranking, recipes[i]) }
   }
 
   for index, found in take figures {
-    invariant request.allows(book)
+    invariant request.allows(ranking)
     invariant every other: Figure {
-      if (old book).accounts_for(other) { book.accounts_for(other) }
+      if (old ranking).accounts_for(other) { ranking.accounts_for(other) }
     }
 
     invariant every i in 0..index {
-      if results[i] is some(figure) { request.is_taken(figure) or book.accounts_for(figure) }
+      if results[i] is some(figure) { request.is_taken(figure) or ranking.accounts_for(figure) }
     }
 
-    if found is some(figure) and not request.is_taken(figure) { book.offer(figure) }
+    if found is some(figure) and not request.is_taken(figure) { ranking.offer(figure) }
   }
 }
 
 fn Request.is_taken(self, figure: Figure) -> Bool { @taken.has(figure.drawing()) }
 
-pub spec fn Request.allows(self, book: Book) -> Bool {
-  book.max_pages == @max_pages and every figure in book.figures {
+pub spec fn Request.allows(self, ranking: Ranking) -> Bool {
+  ranking.max_size == @max_pages and every figure in ranking.figures {
     @covers(figure.walk.recipe)
       and not @is_taken(figure)
       and room.may_accept(figure, :own_page, @min_width_mm)
@@ -133,21 +136,22 @@ spec fn Request.covers(self, recipe: Recipe) -> Bool {
     and recipe.turns.first() is some(:left)
 }
 
-pub spec fn Request.is_searched(self, book: Book, length: Int) -> Bool {
+pub spec fn Request.is_searched(self, ranking: Ranking, length: Int) -> Bool {
   every recipe: Recipe {
-    if @covers(recipe) and recipe.turns.size <= length { @is_judged(book, recipe) }
+    if @covers(recipe) and recipe.turns.size <= length { @is_judged(ranking, recipe) }
   }
 }
 
-// If the recipe closes, has room to color and isn't taken, then the book accounts for its figure.
-spec fn Request.is_judged(self, book: Book, recipe: Recipe) -> Bool {
+// If the recipe closes, has room to color and isn't taken, then the ranking accounts for its
+// figure.
+spec fn Request.is_judged(self, ranking: Ranking, recipe: Recipe) -> Bool {
   opaque
 
   every figure: Figure {
     if figure.walk.recipe == recipe
         and not @is_taken(figure)
         and room.must_accept(figure, :own_page, @min_width_mm, richer_than: 0) {
-      book.accounts_for(figure)
+      ranking.accounts_for(figure)
     }
   }
 }

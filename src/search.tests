@@ -83,10 +83,10 @@ fn plain_ranking(request: Request) -> List<(Recipe, Int)> {
 }
 
 fn ranking_of(request: Request) -> List<(Recipe, Int)> {
-  make_book(request, _ => {}).figures.map(figure => (figure.walk.recipe, figure.richness))
+  rank_figures(request, _ => {}).figures.map(figure => (figure.walk.recipe, figure.richness))
 }
 
-test "the book is the top of a plain ranking of every list" {
+test "a search gives the top of a plain ranking of every list" {
   set_time_limit(120s)
   request = Request {
     angle: each(Angle.all),
@@ -128,7 +128,7 @@ test "figures that are taken make way for the next in the plain ranking" {
   }
 }
 
-// The search skips lists that start with a right turn, and the book skips repeats. Its proof
+// The search skips lists that start with a right turn, and the ranking skips repeats. Its proof
 // doesn't show that those score no better, or that no closed walk scores 0.
 test "every way to walk a drawing gets the same score and size" {
   set_time_limit(120s)
@@ -151,10 +151,10 @@ test "no figure is lost between batches" {
   set_time_limit(120s)
   var closed = 0
   request = Request { angle: :third, max_length: 11, max_pages: 10_000, min_width_mm: 1 }
-  book = make_book(request, tally => { closed = tally.closed })
+  ranking = rank_figures(request, tally => { closed = tally.closed })
   expect closed > batch_size
 
-  kept = Set.of(book.figures.map(figure => figure.shape))
+  kept = Set.of(ranking.figures.map(figure => figure.shape))
   for turns in all_lists(11).filter(list => list[0] is :right) {
     walk = Recipe { angle: :third, turns }.closed_walk() else continue
     expect kept.has(Shape(:triangular, walk.edges()))
@@ -164,6 +164,6 @@ test "no figure is lost between batches" {
 test "each length is tallied" {
   var tallies = List<(Int, Int, Int)>()
   request = Request { angle: :quarter, max_length: 4, max_pages: 1, min_width_mm: 5 }
-  _ = make_book(request, tally => tallies.push((tally.length, tally.tried, tally.closed)))
+  _ = rank_figures(request, tally => tallies.push((tally.length, tally.tried, tally.closed)))
   expect tallies == [(1, 1, 1), (2, 2, 1), (3, 4, 4), (4, 8, 4)]
 }

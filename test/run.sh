@@ -1,5 +1,5 @@
 #!/bin/sh
-# Makes a full-size book for each angle with the built program, $PROGRAM. It runs in an empty folder.
+# Makes loose pages for each angle with the built program, $PROGRAM. It runs in an empty folder.
 set -eu
 
 for angle in 60 90 120; do
