@@ -45,7 +45,7 @@ pub fn choose(plan: Plan, min_width_mm: Int, after_each_length: fn(Tally)) -> Se
   var taken = List<Drawing>()
   if plan.cover is some(cover) {
     figure = drawn(cover.recipe, :cover, cover.line, min_width_mm)
-    taken.push(figure.drawing())
+    taken.push(figure.drawing)
     selection.cover = figure
   }
 
@@ -60,8 +60,8 @@ pub fn choose(plan: Plan, min_width_mm: Int, after_each_length: fn(Tally)) -> Se
 
     :draw(draw) = entry.wish else continue
     figure = drawn(draw.recipe, :own_page, entry.line, min_width_mm)
-    if taken.has(figure.drawing()) {
-      earlier_line = line_with(figure.drawing(), plan, selection)
+    if taken.has(figure.drawing) {
+      earlier_line = line_with(figure.drawing, plan, selection)
       fail Unmet { line: entry.line, obstacle: :repeats(earlier_line) }
     }
 
@@ -105,10 +105,10 @@ fn drawn(recipe: Recipe, place: Place, line: Int, min_width_mm: Int) -> Figure {
 }
 
 fn line_with(drawing: Drawing, plan: Plan, selection: Selection) -> Int {
-  if plan.cover is some(cover) and selection.cover?.drawing() == drawing { return cover.line }
+  if plan.cover is some(cover) and selection.cover?.drawing == drawing { return cover.line }
 
   owner = selection.choices.first_where(
-    choice => choice.figures.any(figure => figure.drawing() == drawing)
+    choice => choice.figures.any(figure => figure.drawing == drawing)
   ) else panic("only what's chosen is taken")
 
   owner.entry.line
@@ -124,9 +124,7 @@ fn richest(
   claim are_new(result, taken) and is_ranking(result, best, min_width_mm)
   claim every figure: Figure {
     if is_candidate(figure, best, min_width_mm) {
-      taken.has(figure.drawing())
-        or holds(result, figure.drawing())
-        or outranks(result, best, figure)
+      taken.has(figure.drawing) or holds(result, figure.drawing) or outranks(result, best, figure)
     }
   }
 
@@ -153,6 +151,6 @@ fn give(
       and chosen.figures == if at == index { old figures } else { earlier.figures }
   }
 
-  taken += figures.map(figure => figure.drawing())
+  taken += figures.map(figure => figure.drawing)
   selection.choices[index].figures = figures
 }

@@ -8,7 +8,7 @@ spec fn follows(choices: [Choice], entries: [Entry]) -> Bool {
 // No figure is there twice, whether on the cover or inside.
 pub spec fn has_no_repeats(selection: Selection) -> Bool {
   has_no_repeats_inside(selection.choices) and every chosen in selection.choices {
-    every figure in chosen.figures { not is_on_cover(selection, figure.drawing()) }
+    every figure in chosen.figures { not is_on_cover(selection, figure.drawing) }
   }
 }
 
@@ -16,9 +16,7 @@ pub spec fn has_no_repeats(selection: Selection) -> Bool {
 spec fn has_no_repeats_inside(choices: [Choice]) -> Bool {
   (every chosen in choices { all_differ(chosen.figures) }) and every later in 0..choices.size {
     every earlier in 0..later {
-      every figure in choices[later].figures {
-        not holds(choices[earlier].figures, figure.drawing())
-      }
+      every figure in choices[later].figures { not holds(choices[earlier].figures, figure.drawing) }
     }
   }
 }
@@ -42,7 +40,7 @@ pub spec fn is_met(selection: Selection, index: Int, min_width_mm: Int) -> Bool 
       and is_ranking(figures, best, min_width_mm)
       and every figure: Figure {
         if is_candidate(figure, best, min_width_mm) {
-          is_claimed(selection, index, figure.drawing()) or outranks(figures, best, figure)
+          is_claimed(selection, index, figure.drawing) or outranks(figures, best, figure)
         }
       }
   }
@@ -82,26 +80,26 @@ spec fn is_claimed(selection: Selection, index: Int, drawing: Drawing) -> Bool {
 // The `best` has its full count, each at least as rich as some way to walk the figure's drawing.
 spec fn outranks(figures: [Figure], best: Best, figure: Figure) -> Bool {
   figures.size == best.count and any twin: Figure {
-    twin.drawing() == figure.drawing() and every kept in figures { kept.richness >= twin.richness }
+    twin.drawing == figure.drawing and every kept in figures { kept.richness >= twin.richness }
   }
 }
 
 spec fn is_on_cover(selection: Selection, drawing: Drawing) -> Bool {
-  selection.cover is some(figure) and figure.drawing() == drawing
+  selection.cover is some(figure) and figure.drawing == drawing
 }
 
 spec fn holds(figures: [Figure], drawing: Drawing) -> Bool {
-  any figure in figures { figure.drawing() == drawing }
+  any figure in figures { figure.drawing == drawing }
 }
 
 spec fn all_differ(figures: [Figure]) -> Bool {
   every later in 0..figures.size {
-    every earlier in 0..later { figures[earlier].drawing() != figures[later].drawing() }
+    every earlier in 0..later { figures[earlier].drawing != figures[later].drawing }
   }
 }
 
 spec fn are_new(figures: [Figure], taken: [Drawing]) -> Bool {
-  all_differ(figures) and every figure in figures { not taken.has(figure.drawing()) }
+  all_differ(figures) and every figure in figures { not taken.has(figure.drawing) }
 }
 
 spec fn lists(taken: [Drawing], selection: Selection) -> Bool {

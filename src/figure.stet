@@ -9,14 +9,15 @@ import ./walk { Walk }
 pub type Figure {
   pub readonly walk: Walk,
   pub readonly place: Place,
-  pub readonly shape: Shape,
+  pub readonly drawing: Drawing,
   pub readonly fit: Fit,
   pub readonly regions: List<Region>,
   pub readonly shape_count: Int,  // how many different shapes the regions have
   pub readonly richness: Int,
 }
   // The walk and its place decide the rest, so a claim about every Figure covers every closed walk.
-  claim @shape == Shape(@walk.lattice(), @walk.edges())
+  claim @drawing.lattice == @walk.lattice()
+  claim @drawing.shape == Shape(@walk.lattice(), @walk.edges())
   claim @fit == scale.best_fit(@walk.lattice(), @walk.corners(), @place)
   claim @regions == enclosed_by(@walk).remaining()
   claim @shape_count == count_shapes(@walk.lattice(), @regions)
@@ -25,13 +26,15 @@ pub type Figure {
 // What two figures share if they're the same. A Shape only means something on its own lattice.
 pub data Drawing { lattice: Lattice, shape: Shape }
 
-pub fn Figure.drawing(self) -> Drawing { Drawing { lattice: @walk.lattice(), shape: @shape } }
+fn Drawing.of(walk: Walk) -> Drawing {
+  Drawing { lattice: walk.lattice(), shape: Shape(walk.lattice(), walk.edges()) }
+}
 
 // Two figures count as the same exactly when one's lines could be laid on the other's.
 pub proof fn same_when_congruent(a: Figure, b: Figure, lattice: Lattice) {
   require a.walk.lattice() == lattice, b.walk.lattice() == lattice
   require Shape(lattice, a.walk.edges()) returns _, Shape(lattice, b.walk.edges()) returns _
-  claim (a.shape == b.shape)
+  claim (a.drawing == b.drawing)
     == is_congruent(lattice, sums_of(a.walk.edges()), sums_of(b.walk.edges()))
 
   equal_when_congruent(lattice, a.walk.edges(), b.walk.edges())
@@ -81,7 +84,7 @@ pub fn Figure.of(
     return none
   }
 
-  Figure { walk, place, shape: Shape(lattice, walk.edges()), fit, regions, shape_count, richness }
+  Figure { walk, place, drawing: Drawing.of(walk), fit, regions, shape_count, richness }
 }
 
 fn count_shapes(lattice: Lattice, regions: [Region]) -> Int {

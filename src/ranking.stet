@@ -6,7 +6,7 @@ pub type FigureCount = Int where it >= 1
 pub type Ranking { pub readonly max_size: FigureCount, pub readonly figures: List<Figure> }
   claim @figures.size <= @max_size
   claim every later in 0..@figures.size {
-    every earlier in 0..later { @figures[earlier].shape != @figures[later].shape }
+    every earlier in 0..later { @figures[earlier].drawing != @figures[later].drawing }
   }
   claim every later in 0..@figures.size {
     every earlier in 0..later { @figures[earlier].richness >= @figures[later].richness }
@@ -26,20 +26,17 @@ pub fn Ranking.richness_to_beat(self) -> Int {
 // Of two figures that are the same, or are equally rich, the one that's offered first wins.
 pub fn Ranking.offer(edit self, take figure: Figure) {
   // A figure is only left out if it's a repeat, or the ranking is full of others at least as rich.
-  claim @figures.any(kept => kept.shape == (old figure).shape) or @outranks(old figure)
+  claim @figures.any(kept => kept.drawing == (old figure).drawing) or @outranks(old figure)
   claim every earlier in old @figures { @figures.has(earlier) or @outranks(earlier) }
   claim every kept in @figures { kept == old figure or (old @figures).has(kept) }
 
   // What's offered is accounted for, and no later offer undoes that.
-  claim if (old @figures).all(kept => kept.walk.recipe.angle == (old figure).walk.recipe.angle) {
-    @accounts_for(old figure)
-  }
-
+  claim @accounts_for(old figure)
   claim every other: Figure {
     if (old self).accounts_for(other) { @accounts_for(other) }
   }
 
-  if @figures.any(kept => kept.shape == figure.shape) { return }
+  if @figures.any(kept => kept.drawing == figure.drawing) { return }
   place = @figures.find_where(kept => kept.richness < figure.richness) else @figures.size
   @figures.insert(place, figure)
   @figures.truncate(@max_size)
@@ -55,8 +52,6 @@ pub spec fn Ranking.accounts_for(self, figure: Figure) -> Bool {
   opaque
 
   any twin: Figure {
-    twin.shape == figure.shape
-      and twin.walk.recipe.angle == figure.walk.recipe.angle
-      and (@figures.has(twin) or @outranks(twin))
+    twin.drawing == figure.drawing and (@figures.has(twin) or @outranks(twin))
   }
 }

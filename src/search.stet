@@ -120,7 +120,7 @@ fn offer_all(edit ranking: Ranking, recipes: [Recipe], request: Request) {
   }
 }
 
-fn Request.is_taken(self, figure: Figure) -> Bool { @taken.has(figure.drawing()) }
+fn Request.is_taken(self, figure: Figure) -> Bool { @taken.has(figure.drawing) }
 
 pub spec fn Request.allows(self, ranking: Ranking) -> Bool {
   ranking.max_size == @max_pages and every figure in ranking.figures {

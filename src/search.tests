@@ -119,7 +119,7 @@ test "figures that are taken make way for the next in the plain ranking" {
       free.push((recipe, richness))
     } else {
       mirrored = recipe.turns.map(turn => if turn is :left { "R" } else { "L" }).join("")
-      taken.push(figure_of(request.angle, mirrored).drawing())
+      taken.push(figure_of(request.angle, mirrored).drawing)
     }
   }
 
@@ -138,11 +138,11 @@ test "every way to walk a drawing gets the same score and size" {
     for turns in all_lists(length) {
       walk = Recipe { angle, turns }.closed_walk() else continue
       figure = Figure.of(walk, 0) else panic("every closed walk encloses something")
-      expect turns[0] is :left or first_seen.has(figure.shape)
+      expect turns[0] is :left or first_seen.has(figure.drawing.shape)
 
       sizes = figure.regions.map(region => (region.cells, region.border.size)).sorted()
       measures = (figure.richness, figure.fit.step_microns, sizes)
-      expect first_seen.get_or_insert(figure.shape, measures) == measures
+      expect first_seen.get_or_insert(figure.drawing.shape, measures) == measures
     }
   }
 }
@@ -154,7 +154,7 @@ test "no figure is lost between batches" {
   ranking = rank_figures(request, tally => { closed = tally.closed })
   expect closed > batch_size
 
-  kept = Set.of(ranking.figures.map(figure => figure.shape))
+  kept = Set.of(ranking.figures.map(figure => figure.drawing.shape))
   for turns in all_lists(11).filter(list => list[0] is :right) {
     walk = Recipe { angle: :third, turns }.closed_walk() else continue
     expect kept.has(Shape(:triangular, walk.edges()))
