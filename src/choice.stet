@@ -2,10 +2,10 @@
 part choice_proof
 
 import ./figure { Drawing, Figure }
-import ./plan { Best, Cover, Entry, Plan }
+import ./plan { Cover, Entry, Plan }
 import ./room
 import ./scale { Place }
-import ./search { Request, Tally }
+import ./search { Request, Search, Tally, rank_figures }
 import ./walk { Recipe }
 
 // There's a choice for each entry, in the plan's order.
@@ -77,8 +77,8 @@ pub fn choose(plan: Plan, min_width_mm: Int, after_each_length: fn(Tally)) -> Se
       }
     }
 
-    :best(best) = entry.wish else continue
-    figures = richest(best, min_width_mm, taken, after_each_length)
+    :best(search) = entry.wish else continue
+    figures = richest(search, min_width_mm, taken, after_each_length)
     if figures.is_empty() { fail Unmet { line: entry.line, obstacle: :nothing_found } }
     give(edit selection, edit taken, index, figures)
   }
@@ -115,22 +115,20 @@ fn line_with(drawing: Drawing, plan: Plan, selection: Selection) -> Int {
 }
 
 fn richest(
-  best: Best,
+  search: Search,
   min_width_mm: Int,
   taken: [Drawing],
   after_each_length: fn(Tally),
 ) -> List<Figure> {
   proved require min_width_mm >= 1
-  claim are_new(result, taken) and is_ranking(result, best, min_width_mm)
+  claim are_new(result, taken) and is_ranking(result, search, min_width_mm)
   claim every figure: Figure {
-    if is_candidate(figure, best, min_width_mm) {
-      taken.has(figure.drawing) or holds(result, figure.drawing) or outranks(result, best, figure)
+    if is_candidate(figure, search, min_width_mm) {
+      taken.has(figure.drawing) or holds(result, figure.drawing) or outranks(result, search, figure)
     }
   }
 
-  Best { count, angle, max_length } = best
-  request = Request { angle, max_length, max_pages: count, min_width_mm, taken }
-  search.rank_figures(request, after_each_length).figures
+  rank_figures(Request { search, min_width_mm, taken }, after_each_length).figures
 }
 
 // Gives the entry at this index its figures, which no other entry may then have.

@@ -94,9 +94,9 @@ fn plain_choice(cover: Cover?, entries: [Entry]) -> (List<List<Figure>>, Int?) {
       if (entry.wish is :draw(_)) != is_draws_turn { continue }
       (count, ranking) = match entry.wish {
         :draw(draw) => (1, [draw.recipe].filter_map(it => Figure.of(try it.closed_walk(), 5)))
-        :best(Best { count, angle, max_length }) => {
-          request = Request { angle, max_length, max_pages: 1000, min_width_mm: 5 }
-          (Int(count), search.rank_figures(request, _ => {}).figures)
+        :best(search) => {
+          request = Request { search: Search { ..search, count: 1000 }, min_width_mm: 5 }
+          (Int(search.count), rank_figures(request, _ => {}).figures)
         }
       }
 
@@ -133,7 +133,7 @@ test "the choices are those of a plain reading of the rule" (
     wish: Wish = if is_draw {
       :draw(Draw { recipe: Recipe { angle, turns: turns.first_items(length) }, name: none })
     } else {
-      :best(Best { count, angle, max_length: length })
+      :best(Search { count, angle, max_length: length })
     }
 
     entries.push(Entry { line: entries.size + 3, chapter: Chapter { line: 2, title: "A" }, wish })

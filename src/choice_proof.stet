@@ -36,27 +36,21 @@ pub spec fn is_met(selection: Selection, index: Int, min_width_mm: Int) -> Bool 
     :draw(draw) => figures.size == 1
       and figures[0].walk.recipe == draw.recipe
       and room.may_accept(figures[0], :own_page, min_width_mm)
-    :best(best) => not figures.is_empty()
-      and is_ranking(figures, best, min_width_mm)
+    :best(search) => not figures.is_empty()
+      and is_ranking(figures, search, min_width_mm)
       and every figure: Figure {
-        if is_candidate(figure, best, min_width_mm) {
-          is_claimed(selection, index, figure.drawing) or outranks(figures, best, figure)
+        if is_candidate(figure, search, min_width_mm) {
+          is_claimed(selection, index, figure.drawing) or outranks(figures, search, figure)
         }
       }
   }
 }
 
-spec fn is_in_search(recipe: Recipe, best: Best) -> Bool {
-  recipe.angle == best.angle
-    and recipe.turns.size <= best.max_length
-    and recipe.turns.first() is some(:left)
-}
-
 // They're from this search, can be colored, come richest first, and are no more than it asked for.
-spec fn is_ranking(figures: [Figure], best: Best, min_width_mm: Int) -> Bool {
-  figures.size <= best.count
+spec fn is_ranking(figures: [Figure], search: Search, min_width_mm: Int) -> Bool {
+  figures.size <= search.count
     and (every figure in figures {
-      is_in_search(figure.walk.recipe, best) and room.may_accept(figure, :own_page, min_width_mm)
+      search.covers(figure.walk.recipe) and room.may_accept(figure, :own_page, min_width_mm)
     })
     and every later in 0..figures.size {
       every earlier in 0..later { figures[earlier].richness >= figures[later].richness }
@@ -64,8 +58,8 @@ spec fn is_ranking(figures: [Figure], best: Best, min_width_mm: Int) -> Bool {
 }
 
 // A figure that the search has to consider.
-spec fn is_candidate(figure: Figure, best: Best, min_width_mm: Int) -> Bool {
-  is_in_search(figure.walk.recipe, best)
+spec fn is_candidate(figure: Figure, search: Search, min_width_mm: Int) -> Bool {
+  search.covers(figure.walk.recipe)
     and room.must_accept(figure, :own_page, min_width_mm, richer_than: 0)
 }
 
@@ -78,8 +72,8 @@ spec fn is_claimed(selection: Selection, index: Int, drawing: Drawing) -> Bool {
 }
 
 // The `best` has its full count, each at least as rich as some way to walk the figure's drawing.
-spec fn outranks(figures: [Figure], best: Best, figure: Figure) -> Bool {
-  figures.size == best.count and any twin: Figure {
+spec fn outranks(figures: [Figure], search: Search, figure: Figure) -> Bool {
+  figures.size == search.count and any twin: Figure {
     twin.drawing == figure.drawing and every kept in figures { kept.richness >= twin.richness }
   }
 }

@@ -1,6 +1,6 @@
 import file_details
 import system { FakeDisk }
-import ./search { Request }
+import ./search { Request, Search, rank_figures }
 
 with Fs, Disk, FileInfo, FileControl = FakeDisk.new(), Signals = sockets.FakeSignals.new()
 
@@ -11,8 +11,9 @@ data Keepsake { angle: Angle, number: Number, kind: Kind }
 type Number = Int where 0 <= it <= 12
 type Kind = file(List<u8>) | page_from(Angle, Pages) | folder | link
 
-fn ranking_of(angle: Angle, max_pages: Pages) -> Ranking {
-  search.rank_figures(Request { angle, max_length: 5, max_pages, min_width_mm: 5 }, _ => {})
+fn ranking_of(angle: Angle, count: Pages) -> Ranking {
+  search = Search { count, angle, max_length: 5 }
+  rank_figures(Request { search, min_width_mm: 5 }, _ => {})
 }
 
 fn Keepsake.put(self) {

@@ -9,7 +9,7 @@ import ./figure { Figure }
 import ./folder { page_name, save_loose_pages, save_document }
 import ./layout { Layout }
 import ./plan
-import ./search { Request, Tally }
+import ./search { Request, Search, Tally, rank_figures }
 import ./walk { Angle }
 
 // Makes a coloring book of spirolaterals, which repeat the steps 1, 2, 3 … and turn after each.
@@ -71,13 +71,8 @@ pub fn main() -> u8 {
   angle = Angle.all.first_where(known => known.degrees == degrees)
     else return refuse("ANGLE must be 60, 90 or 120")
 
-  request = Request {
-    angle,
-    max_length,
-    max_pages: options.pages else default_pages,
-    min_width_mm: options.min_width,
-  }
-
+  search = Search { count: options.pages else default_pages, angle, max_length }
+  request = Request { search, min_width_mm: options.min_width }
   run(request, out) catch e { io.report(3, "rosettes: {e}") }
 }
 
@@ -86,24 +81,24 @@ fn refuse(reason: LogLine) -> u8 { cli.report(cli.invalid("rosettes", reason)) }
 fn run(request: Request, out: Path) -> u8 {
   // What's saved is the whole search's ranking, and an empty one never replaces earlier pages.
   claim before save_loose_pages(_, angle, ranking) {
-    angle == request.angle
+    angle == request.search.angle
       and not ranking.figures.is_empty()
       and request.allows(ranking)
-      and request.is_searched(ranking, request.max_length)
+      and request.is_searched(ranking, request.search.max_length)
   }
 
   claim never uses files except [io.make_folders, save_loose_pages]
   claim if succeeds and result == 0 { save_loose_pages returned _ }
 
   io.make_folders(out)  // A bad folder should be reported before a long search.
-  ranking = search.rank_figures(request, show_progress)
+  ranking = rank_figures(request, show_progress)
   if ranking.figures.is_empty() {
     return io.report(1, "rosettes: every figure has a region that's narrower than --min-width")
   }
 
-  save_loose_pages(out, request.angle, ranking)
+  save_loose_pages(out, request.search.angle, ranking)
   for index, figure in ranking.figures {
-    Console.print("{page_name(request.angle, index + 1)}  {summary(figure)}")
+    Console.print("{page_name(request.search.angle, index + 1)}  {summary(figure)}")
   }
 
   0

@@ -1,6 +1,6 @@
 // Reads a teacher's plan for a whole book.
 import unicode
-import ./ranking { FigureCount }
+import ./search { Search }
 import ./walk { Angle, Recipe, Turn }
 
 const max_characters = 40
@@ -21,9 +21,8 @@ pub data Entry { line: Int, chapter: Chapter, wish: Wish }
 // Its line tells it from another chapter with the same title.
 pub data Chapter { line: Int, title: Text }
 
-pub type Wish = draw(Draw) | best(Best)
+pub type Wish = draw(Draw) | best(Search)
 pub data Draw { recipe: Recipe, name: Text? }
-pub data Best { count: FigureCount, angle: Angle, max_length: Int }
 
 pub table Mistake | reason: LogLine {
   not_utf8        | "this isn't UTF-8 text"
@@ -96,7 +95,7 @@ fn Reader.add(edit self, line: Int, bytes: [u8]) {
     "chapter" => @chapter = Chapter { line, title: text_of(rest) }
     "draw" | "best" => {
       chapter = @chapter else fail Mistake.outside_chapter
-      wish: Wish = if keyword == "draw" { :draw(draw_of(rest)) } else { :best(best_of(rest)) }
+      wish: Wish = if keyword == "draw" { :draw(draw_of(rest)) } else { :best(search_of(rest)) }
       @entries.push(Entry { line, chapter, wish })
     }
     else => fail Mistake.unknown_word
@@ -120,9 +119,13 @@ fn draw_of(words: [Str]) -> Draw {
   Draw { recipe, name: if words.size > 2 { text_of(words[2..]) } else { none } }
 }
 
-fn best_of(words: [Str]) -> Best {
+fn search_of(words: [Str]) -> Search {
   [count, degrees, max_length] = words else fail Mistake.best_form
-  Best { count: positive_of(count), angle: angle_of(degrees), max_length: positive_of(max_length) }
+  Search {
+    count: positive_of(count),
+    angle: angle_of(degrees),
+    max_length: positive_of(max_length),
+  }
 }
 
 fn text_of(words: [Str]) -> Text {

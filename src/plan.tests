@@ -19,7 +19,7 @@ test "a plan has its title, and its entries in order" {
         Entry {
           line: 3,
           chapter: first,
-          wish: :best(Best { count: 2, angle: :sixth, max_length: 5 }),
+          wish: :best(Search { count: 2, angle: :sixth, max_length: 5 }),
         },
         Entry { line: 4, chapter: first, wish: :draw(kite) },
         Entry { line: 6, chapter: second, wish: :draw(square) },

@@ -7,10 +7,13 @@ import ./figure { Drawing, Figure }
 import ./room
 import ./walk { Angle, Recipe, Turn }
 
+// What a teacher asks for, on the command line or in a plan's `best`: the `count` richest figures
+// among this angle's lists of up to `max_length` turns.
+pub data Search { count: FigureCount, angle: Angle, max_length: Int }
+
+// A search, and what the rest of the run requires of its figures.
 pub data Request {
-  angle: Angle,
-  max_length: Int,
-  max_pages: FigureCount,
+  search: Search,
   min_width_mm: Int,
   taken: [Drawing] = [],  // these are passed over, and use up no page
 } where min_width_mm >= 1
@@ -26,10 +29,10 @@ pub fn rank_figures(request: Request, after_each_length: fn(Tally)) -> Ranking {
   claim request.allows(result)
 
   // No list that starts with a left turn is missed, for all the batching and shortcuts.
-  claim request.is_searched(result, request.max_length)
+  claim request.is_searched(result, request.search.max_length)
 
-  var ranking = Ranking(request.max_pages)
-  for length in 1..=request.max_length {
+  var ranking = Ranking(request.search.count)
+  for length in 1..=request.search.max_length {
     after_each_length(try_length(edit ranking, request, length))
   }
 
@@ -37,16 +40,16 @@ pub fn rank_figures(request: Request, after_each_length: fn(Tally)) -> Ranking {
 }
 
 fn try_length(edit ranking: Ranking, request: Request, length: Int) -> Tally {
-  proved require request.allows(ranking), 1 <= length <= request.max_length
+  proved require request.allows(ranking), 1 <= length <= request.search.max_length
   proved require request.is_searched(ranking, length - 1)
   claim request.allows(ranking) and request.is_searched(ranking, length)
 
-  var recipe = Recipe { angle: request.angle, turns: List.filled(length, Turn.left) }
+  var recipe = Recipe { angle: request.search.angle, turns: List.filled(length, Turn.left) }
   var tally = Tally { length }, batch = List<Recipe>()
   loop {
     invariant request.allows(ranking) and request.is_searched(ranking, length - 1)
-    invariant request.covers(recipe) and recipe.turns.size == length
-    invariant every waiting in batch { request.covers(waiting) }
+    invariant request.search.covers(recipe) and recipe.turns.size == length
+    invariant every waiting in batch { request.search.covers(waiting) }
     invariant request.has_tried(ranking, batch, length, ordinal(recipe.turns))
 
     tally.tried += 1
@@ -88,7 +91,7 @@ fn advance(edit turns: [Turn]) -> Bool {
 }
 
 fn offer_all(edit ranking: Ranking, recipes: [Recipe], request: Request) {
-  proved require request.allows(ranking), every recipe in recipes { request.covers(recipe) }
+  proved require request.allows(ranking), every recipe in recipes { request.search.covers(recipe) }
   claim request.allows(ranking)
   claim every recipe in recipes { request.is_judged(ranking, recipe) }
   claim every recipe: Recipe {
@@ -123,14 +126,14 @@ fn offer_all(edit ranking: Ranking, recipes: [Recipe], request: Request) {
 fn Request.is_taken(self, figure: Figure) -> Bool { @taken.has(figure.drawing) }
 
 pub spec fn Request.allows(self, ranking: Ranking) -> Bool {
-  ranking.max_size == @max_pages and every figure in ranking.figures {
-    @covers(figure.walk.recipe)
+  ranking.max_size == @search.count and every figure in ranking.figures {
+    @search.covers(figure.walk.recipe)
       and not @is_taken(figure)
       and room.may_accept(figure, :own_page, @min_width_mm)
   }
 }
 
-spec fn Request.covers(self, recipe: Recipe) -> Bool {
+pub spec fn Search.covers(self, recipe: Recipe) -> Bool {
   recipe.angle == @angle
     and recipe.turns.size <= @max_length
     and recipe.turns.first() is some(:left)
@@ -138,7 +141,7 @@ spec fn Request.covers(self, recipe: Recipe) -> Bool {
 
 pub spec fn Request.is_searched(self, ranking: Ranking, length: Int) -> Bool {
   every recipe: Recipe {
-    if @covers(recipe) and recipe.turns.size <= length { @is_judged(ranking, recipe) }
+    if @search.covers(recipe) and recipe.turns.size <= length { @is_judged(ranking, recipe) }
   }
 }
 

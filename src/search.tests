@@ -64,14 +64,14 @@ fn Entry.takes_dot(self, min_width_mm: Int) -> Bool {
 // Ranks every list, with none of the search's shortcuts and none of its geometry.
 fn plain_ranking(request: Request) -> List<(Recipe, Int)> {
   var entries = List<Entry>()
-  for length in 1..=request.max_length {
-    recipes = all_lists(length).map(turns => Recipe { angle: request.angle, turns })
+  for length in 1..=request.search.max_length {
+    recipes = all_lists(length).map(turns => Recipe { angle: request.search.angle, turns })
     entries += recipes.filter_map(recipe => plain_entry(recipe, request.min_width_mm))
   }
 
   var seen = List<Map<Int, Int>>(), ranking = List<(Recipe, Int)>()
   for entry in entries.sorted_by(entry => -entry.richness) {
-    if ranking.size == request.max_pages { break }
+    if ranking.size == request.search.count { break }
     if not entry.takes_dot(request.min_width_mm) { continue }
     drawing = entry.outline.distances()
     if seen.has(drawing) { continue }
@@ -82,49 +82,47 @@ fn plain_ranking(request: Request) -> List<(Recipe, Int)> {
   ranking
 }
 
-fn ranking_of(request: Request) -> List<(Recipe, Int)> {
-  rank_figures(request, _ => {}).figures.map(figure => (figure.walk.recipe, figure.richness))
+fn ranking_of(request: Request, count: FigureCount) -> List<(Recipe, Int)> {
+  ranking = rank_figures(Request { ..request, search: Search { ..request.search, count } }, _ => {})
+  ranking.figures.map(figure => (figure.walk.recipe, figure.richness))
 }
 
 test "a search gives the top of a plain ranking of every list" {
   set_time_limit(120s)
-  request = Request {
-    angle: each(Angle.all),
-    max_length: 7,
-    max_pages: 1000,
-    min_width_mm: each(5, 13, 20),
-  }
-
+  search = Search { count: 1000, angle: each(Angle.all), max_length: 7 }
+  request = Request { search, min_width_mm: each(5, 13, 20) }
   expected = plain_ranking(request)
-  for max_pages in [1, 7, 1000] {
-    expect ranking_of(Request { ..request, max_pages }) == expected.first_items(max_pages)
+  for count in [1, 7, 1000] {
+    expect ranking_of(request, count) == expected.first_items(count)
   }
 }
 
 test "the ranking still agrees when the richness to beat rises from batch to batch" {
   set_time_limit(480s)
-  request = Request { angle: each(Angle.all), max_length: 13, max_pages: 40, min_width_mm: 5 }
+  search = Search { count: 40, angle: each(Angle.all), max_length: 13 }
+  request = Request { search, min_width_mm: 5 }
   expected = plain_ranking(request)
-  for max_pages in [1, 12, 40] {
-    expect ranking_of(Request { ..request, max_pages }) == expected.first_items(max_pages)
+  for count in [1, 12, 40] {
+    expect ranking_of(request, count) == expected.first_items(count)
   }
 }
 
 test "figures that are taken make way for the next in the plain ranking" {
   set_time_limit(120s)
-  request = Request { angle: each(Angle.all), max_length: 7, max_pages: 1000, min_width_mm: 5 }
+  search = Search { count: 1000, angle: each(Angle.all), max_length: 7 }
+  request = Request { search, min_width_mm: 5 }
   var taken = List<Drawing>(), free = List<(Recipe, Int)>()
   for place, (recipe, richness) in plain_ranking(request) {
     if place % 3 == 1 {
       free.push((recipe, richness))
     } else {
       mirrored = recipe.turns.map(turn => if turn is :left { "R" } else { "L" }).join("")
-      taken.push(figure_of(request.angle, mirrored).drawing)
+      taken.push(figure_of(search.angle, mirrored).drawing)
     }
   }
 
-  for max_pages in [1, 7, 1000] {
-    expect ranking_of(Request { ..request, max_pages, taken }) == free.first_items(max_pages)
+  for count in [1, 7, 1000] {
+    expect ranking_of(Request { ..request, taken }, count) == free.first_items(count)
   }
 }
 
@@ -150,7 +148,8 @@ test "every way to walk a drawing gets the same score and size" {
 test "no figure is lost between batches" {
   set_time_limit(120s)
   var closed = 0
-  request = Request { angle: :third, max_length: 11, max_pages: 10_000, min_width_mm: 1 }
+  search = Search { count: 10_000, angle: :third, max_length: 11 }
+  request = Request { search, min_width_mm: 1 }
   ranking = rank_figures(request, tally => { closed = tally.closed })
   expect closed > batch_size
 
@@ -163,7 +162,8 @@ test "no figure is lost between batches" {
 
 test "each length is tallied" {
   var tallies = List<(Int, Int, Int)>()
-  request = Request { angle: :quarter, max_length: 4, max_pages: 1, min_width_mm: 5 }
+  search = Search { count: 1, angle: :quarter, max_length: 4 }
+  request = Request { search, min_width_mm: 5 }
   _ = rank_figures(request, tally => tallies.push((tally.length, tally.tried, tally.closed)))
   expect tallies == [(1, 1, 1), (2, 2, 1), (3, 4, 4), (4, 8, 4)]
 }

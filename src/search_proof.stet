@@ -19,7 +19,7 @@ spec fn Request.has_tried(
   count: Int,
 ) -> Bool {
   every recipe: Recipe {
-    if @covers(recipe) and recipe.turns.size == length and ordinal(recipe.turns) < count {
+    if @search.covers(recipe) and recipe.turns.size == length and ordinal(recipe.turns) < count {
       batch.has(recipe) or @is_judged(ranking, recipe)
     }
   }
