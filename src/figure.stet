@@ -87,6 +87,13 @@ pub fn Figure.of(
   Figure { walk, place, drawing: Drawing.of(walk), fit, regions, shape_count, richness }
 }
 
+// Such as "13 regions in 3 shapes".
+pub fn Figure.regions_in_shapes(self) -> Text {
+  regions = @regions.size.with_noun("region", "regions")
+  shapes = @shape_count.with_noun("shape", "shapes")
+  "{regions} in {shapes}"
+}
+
 fn count_shapes(lattice: Lattice, regions: [Region]) -> Int {
   claim result <= regions.size
 

@@ -68,8 +68,7 @@ pub fn main() -> u8 {
   (some(degrees), some(max_length)) = (options.angle, options.max_length)
     else return refuse("too few arguments for ANGLE MAX_LENGTH: expected 2")
 
-  angle = Angle.all.first_where(known => known.degrees == degrees)
-    else return refuse("ANGLE must be 60, 90 or 120")
+  angle = Angle.of_degrees(degrees) else return refuse("ANGLE must be 60, 90 or 120")
 
   search = Search { count: options.pages else default_pages, angle, max_length }
   request = Request { search, min_width_mm: options.min_width }
@@ -163,7 +162,5 @@ fn show_progress(tally: Tally) {
 
 fn summary(figure: Figure) -> Text {
   letters = figure.walk.recipe.turns.map(turn => if turn is :left { "L" } else { "R" }).join("")
-  regions = figure.regions.size.with_noun("region", "regions")
-  shapes = figure.shape_count.with_noun("shape", "shapes")
-  "{letters} x{figure.walk.rounds}  {regions} in {shapes}, richness {figure.richness}"
+  "{letters} x{figure.walk.rounds}  {figure.regions_in_shapes()}, richness {figure.richness}"
 }

@@ -42,10 +42,8 @@ pub fn titled(title: Str, content: Html) -> Html {
 
 // All of a figure's page but its heading.
 pub fn figure_and_recipe(figure: Figure) -> Html {
-  regions = figure.regions.size.with_noun("region", "regions")
-  shapes = figure.shape_count.with_noun("shape", "shapes")
   """
-    <text x="195" y="20" font-size="4" text-anchor="end">{regions} in {shapes}</text>
+    <text x="195" y="20" font-size="4" text-anchor="end">{figure.regions_in_shapes()}</text>
     {outline(figure, center_y: 120.0)}
     {guide(figure)}
     {instructions(figure)}

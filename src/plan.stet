@@ -135,7 +135,8 @@ fn text_of(words: [Str]) -> Text {
 }
 
 fn angle_of(word: Str) -> Angle {
-  Angle.all.first_where(known => word.parse_digits(10) == known.degrees) else fail Mistake.angle
+  degrees = word.parse_digits(10) else fail Mistake.angle
+  Angle.of_degrees(degrees) else fail Mistake.angle
 }
 
 fn turns_of(word: Str) -> List<Turn> {

@@ -10,6 +10,10 @@ pub table Angle | degrees: Int | lattice: Lattice | notches: Int {
   third         | 120          | :triangular      | 2
 }
 
+pub fn Angle.of_degrees(degrees: Int) -> Angle? {
+  Angle.all.first_where(known => known.degrees == degrees)
+}
+
 pub type Turn = left | right
 
 // One round is: walk 1 step and take the first turn, walk 2 and take the second, and so on.
