@@ -16,9 +16,13 @@ pub data Choice { entry: Entry, figures: List<Figure> }
 // A cover or an entry that can't have a figure.
 pub data Unmet { line: Int, obstacle: Obstacle }
 
+pub Unmet is Shown {
+  fn text(self) -> LogLine { "line {@line}: {@obstacle.reason()}" }
+}
+
 pub type Obstacle = never_closes | too_thin(Place) | repeats(earlier_line: Int) | nothing_found
 
-pub fn Obstacle.reason(self) -> LogLine {
+fn Obstacle.reason(self) -> LogLine {
   match self {
     :never_closes => "this walk never closes"
     :too_thin(:own_page) => "this figure has a region that's narrower than --min-width"

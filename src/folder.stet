@@ -77,7 +77,7 @@ fn page_number(angle: Angle, name: Str) -> Int? {
   if name == page_name(angle, number) { number } else { none }
 }
 
-pub fn save_document(folder: Path, layout: Layout) {
+pub fn save_book(folder: Path, layout: Layout) {
   claim never uses files except [io.make_folders, io.save]
   claim io.save.calls.size <= 1
   claim if succeeds { io.save returned _ }

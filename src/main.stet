@@ -2,14 +2,13 @@
 // rosettes plan FILE [--out FOLDER] [--min-width MM]
 import cli
 import io
-import system
+import ./choice { Unmet }
+import ./folder { save_book, save_loose_pages }
+import ./loose_command { NothingToColor, make_loose_pages }
+import ./plan { Malformed }
+import ./plan_command { Unreadable, make_book }
 import ./ranking { FigureCount }
-import ./choice { Choice }
-import ./figure { Figure }
-import ./folder { page_name, save_loose_pages, save_document }
-import ./layout { Layout }
-import ./plan
-import ./search { Request, Search, Tally, rank_figures }
+import ./search { Request, Search }
 import ./walk { Angle }
 
 // Makes a coloring book of spirolaterals, which repeat the steps 1, 2, 3 … and turn after each.
@@ -47,120 +46,54 @@ type Positive = Int where it >= 1
 const default_pages = 12
 
 // Only these save anything, so their claims cover every page.
-claim never uses files except [run, run_plan]
+claim never uses files except [make_loose_pages, make_book]
 
 pub fn main() -> u8 {
-  options = cli.read<Options>("rosettes") catch e {
-    // The two operands are only optional to make way for `plan`.
-    if e.reason is :too_many and e.command == "" {
-      return refuse("too many arguments for ANGLE MAX_LENGTH: expected 2")
+  // A command exits with 0 exactly when it has saved what it made.
+  claim if make_loose_pages called { (result == 0) == (save_loose_pages returned _) }
+  claim if make_book called { (result == 0) == (save_book returned _) }
+
+  dispatch(read_options()) catch e {
+    exit_code: u8 = match e {
+      cli.Error(mistake) => return cli.report(mistake)
+      NothingToColor(_) | Unmet(_) => 1
+      Unreadable(_) | Malformed(_) => 2
+      io.Error(_) => 3
     }
 
-    return cli.report(e)
+    return io.report(exit_code, "rosettes: {e}")
   }
 
+  0
+}
+
+fn read_options() -> Options {
+  cli.read<Options>("rosettes") catch e {
+    // The two operands are only optional to make way for `plan`.
+    if e.reason is :too_many and e.command == "" {
+      fail misuse("too many arguments for ANGLE MAX_LENGTH: expected 2")
+    }
+
+    fail e
+  }
+}
+
+fn dispatch(options: Options) {
   out: Path = if options.out is some(named) { named.path() } else { "book" }
-  if options.command is some(:plan(file)) {
-    if options.pages is not none { return refuse("--pages can't be used with a plan") }
-    return run_plan(file.path(), out, options.min_width)
+  match options.command {
+    some(:plan(_)) if options.pages is not none => fail misuse("--pages can't be used with a plan")
+    some(:plan(file)) => make_book(file.path(), out, options.min_width)
+    none => make_loose_pages(options.request(), out)
   }
-
-  (some(degrees), some(max_length)) = (options.angle, options.max_length)
-    else return refuse("too few arguments for ANGLE MAX_LENGTH: expected 2")
-
-  angle = Angle.of_degrees(degrees) else return refuse("ANGLE must be 60, 90 or 120")
-
-  search = Search { count: options.pages else default_pages, angle, max_length }
-  request = Request { search, min_width_mm: options.min_width }
-  run(request, out) catch e { io.report(3, "rosettes: {e}") }
 }
 
-fn refuse(reason: LogLine) -> u8 { cli.report(cli.invalid("rosettes", reason)) }
+fn Options.request(self) -> Request {
+  (some(degrees), some(max_length)) =
+    (@angle, @max_length) else fail misuse("too few arguments for ANGLE MAX_LENGTH: expected 2")
 
-fn run(request: Request, out: Path) -> u8 {
-  // What's saved is the whole search's ranking, and an empty one never replaces earlier pages.
-  claim before save_loose_pages(_, angle, ranking) {
-    angle == request.search.angle
-      and not ranking.figures.is_empty()
-      and request.allows(ranking)
-      and request.is_searched(ranking, request.search.max_length)
-  }
-
-  claim never uses files except [io.make_folders, save_loose_pages]
-  claim if succeeds and result == 0 { save_loose_pages returned _ }
-
-  io.make_folders(out)  // A bad folder should be reported before a long search.
-  ranking = rank_figures(request, show_progress)
-  if ranking.figures.is_empty() {
-    return io.report(1, "rosettes: every figure has a region that's narrower than --min-width")
-  }
-
-  save_loose_pages(out, request.search.angle, ranking)
-  for index, figure in ranking.figures {
-    Console.print("{page_name(request.search.angle, index + 1)}  {summary(figure)}")
-  }
-
-  0
+  angle = Angle.of_degrees(degrees) else fail misuse("ANGLE must be 60, 90 or 120")
+  search = Search { count: @pages else default_pages, angle, max_length }
+  Request { search, min_width_mm: @min_width }
 }
 
-fn run_plan(file: Path, out: Path, min_width_mm: Positive) -> u8 {
-  claim never uses files except [io.read, save_document]
-
-  // What's saved is laid out from choices that keep the plan's rules, at the width that was given.
-  claim before save_document(_, saved) { Layout.new returned saved }
-  claim before Layout.new(_, chosen) {
-    choice.has_no_repeats(chosen)
-      and every index in 0..chosen.choices.size { choice.is_met(chosen, index, min_width_mm) }
-  }
-
-  claim before Layout.new(_, chosen) {
-    last plan.parse returned wanted
-      and choice.is_cover_met(chosen.cover, wanted.cover, min_width_mm)
-  }
-
-  // Only a book that was saved is listed, and a run succeeds exactly when its book was saved.
-  claim before Console.print(_) { save_document returned _ }
-  claim (result == 0) == (save_document returned _)
-
-  text = io.read(file) catch e { return io.report(2, "rosettes: {e}") }
-  parsed = plan.parse(text) catch e {
-    line = e.line else return io.report(2, "rosettes: {e.mistake.reason}")
-    return io.report(2, "rosettes: line {line}: {e.mistake.reason}")
-  }
-
-  selection = choice.choose(parsed, min_width_mm, show_progress) catch e {
-    return io.report(1, "rosettes: line {e.line}: {e.obstacle.reason()}")
-  }
-
-  warnings = selection.choices.filter_map(shortfall)
-  layout = Layout(parsed.title, selection)
-  save_document(out, layout) catch e { return io.report(3, "rosettes: {e}") }
-
-  for warning in warnings { io.print_error(warning) }
-  if layout.cover is some(figure) { Console.print(listing_line(1, figure)) }
-  for index, plate in layout.plates {
-    Console.print(listing_line(layout.page_of(index), plate.figure))
-  }
-
-  0
-}
-
-fn listing_line(page: Int, figure: Figure) -> Text {
-  "page {page}  {figure.walk.recipe.angle.degrees} {summary(figure)}"
-}
-
-fn shortfall(chosen: Choice) -> Text? {
-  Choice { entry, figures } = chosen
-  :best(best) = entry.wish else return none
-  if figures.size == best.count { return none }
-  "rosettes: line {entry.line}: warning: found only {figures.size} of {best.count} figures"
-}
-
-fn show_progress(tally: Tally) {
-  io.print_error("length {tally.length}: {tally.closed} of {tally.tried} close")
-}
-
-fn summary(figure: Figure) -> Text {
-  letters = figure.walk.recipe.turns.map(turn => if turn is :left { "L" } else { "R" }).join("")
-  "{letters} x{figure.walk.rounds}  {figure.regions_in_shapes()}, richness {figure.richness}"
-}
+fn misuse(reason: LogLine) -> cli.Error { cli.invalid("rosettes", reason) }

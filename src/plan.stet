@@ -45,6 +45,13 @@ pub table Mistake | reason: LogLine {
 
 pub data Malformed { line: Int?, mistake: Mistake }
 
+pub Malformed is Shown {
+  fn text(self) -> LogLine {
+    line = @line else return @mistake.reason
+    "line {line}: {@mistake.reason}"
+  }
+}
+
 // Fails with the mistake that's nearest the top.
 pub fn parse(file: [u8]) -> Plan {
   var reader = Reader {}, line = 0
