@@ -4,25 +4,16 @@ import ./figure { Figure }
 import ./layout { Layout, Plate, Reference }
 import ./lettering { Field }
 import ./page
+import ./sheet { Band, book_style, chapter_y, heading_y, left, right, titled }
 
-// A page leaves 0.4 mm of US Letter to spare, so any margin or gap would spill onto another sheet.
-// The header is clipped because a stack of accents can be as deep as it likes.
-const style: Html = """
-  <style>
-  @page \{ margin: 0 }
-  html, body \{ margin: 0 }
-  svg \{ display: block; break-inside: avoid }
-  svg + svg \{ break-before: page }
-  .header \{ clip-path: inset(0 0 252px) view-box }
-  @media screen \{ body \{ background: #ddd } svg \{ margin: 5mm auto } }
-  </style>
-  """
-
-const title_field = Field { x: 15, y: 110, width: 180, size: 16, is_bold: true, is_centered: true }
-const chapter_field = Field { x: 15, y: 11, width: 150, size: 4 }
+const chapter_field = Field { x: left, y: chapter_y, width: 150, size: 4 }
 
 // This stops short of the count of regions, which is on the same line.
-const heading_field = Field { x: 15, y: 20, width: 122, size: 8, is_bold: true }
+const heading_field = Field { x: left, y: heading_y, width: 122, size: 8, is_bold: true }
+
+// In the contents, a figure is indented under its chapter, and both stop short of the page number.
+const contents_indent = 8
+const contents_text_end = right - 20
 
 pub fn render(layout: Layout) -> Text {
   var pages = List<Html>()
@@ -41,7 +32,7 @@ pub fn render(layout: Layout) -> Text {
     <head>
     <meta charset="utf-8">
     <title>{layout.title}</title>
-    {style}
+    {book_style}
     </head>
     <body>
     {pages}
@@ -54,22 +45,23 @@ pub fn render(layout: Layout) -> Text {
 }
 
 fn bare_cover(title: Str) -> Html {
-  page.titled(title, """
-    {title_field.filled(title)}
-    {name_line(180)}
+  titled(title, """
+    {title_line(title, y: 110)}
+    {name_line(y: 180)}
     """)
 }
 
-// The figure's square is from 80 to 200 down the page. The title is clipped at 75, as a header is
-// above its figure. That isn't in `style`, since a book with a bare cover has to stay as it is.
 fn cover_with_figure(title: Str, figure: Figure) -> Html {
-  page.titled(title, """
-    <g style="clip-path: inset(0 0 204px) view-box">
-    {Field { ..title_field, y: 55 }.filled(title)}
-    </g>
-    {page.outline(figure, center_y: 140.0)}
-    {name_line(235)}
+  titled(title, """
+    {Band.cover_title.clipped(title_line(title, y: 55))}
+    {page.outline(figure)}
+    {name_line(y: 235)}
     """)
+}
+
+fn title_line(title: Str, y: Int) -> Html {
+  field = Field { x: left, y, width: right - left, size: 16, is_bold: true, is_centered: true }
+  field.filled(title)
 }
 
 fn name_line(y: Int) -> Html {
@@ -83,18 +75,19 @@ fn contents_page(layout: Layout, references: [Reference], number: Int) -> Html {
   var lines = List<Html>()
   for row, Reference { plate_index, is_chapter } in references {
     plate = layout.plates[plate_index]
-    (text, x) = if is_chapter { (plate.chapter.title, 15) } else { (plate.heading, 23) }
+    text = if is_chapter { plate.chapter.title } else { plate.heading }
+    x = if is_chapter { left } else { left + contents_indent }
     y = 32 + 8 * row
     lines.push("""
       <g class="reference">
-      {Field { x, y, width: 175 - x, size: 5, is_bold: is_chapter }.filled(text)}
-      <text x="195" y="{y}" font-size="5" text-anchor="end">{layout.page_of(plate_index)}</text>
-      <line x1="{x}" y1="{y + 2}" x2="195" y2="{y + 2}" stroke="#ccc" stroke-width="0.2"/>
+      {Field { x, y, width: contents_text_end - x, size: 5, is_bold: is_chapter }.filled(text)}
+      <text x="{right}" y="{y}" font-size="5" text-anchor="end">{layout.page_of(plate_index)}</text>
+      <line x1="{x}" y1="{y + 2}" x2="{right}" y2="{y + 2}" stroke="#ccc" stroke-width="0.2"/>
       </g>
       """)
   }
 
-  page.titled(
+  titled(
     "Contents",
     """
       {heading_field.filled("Contents")}
@@ -105,11 +98,13 @@ fn contents_page(layout: Layout, references: [Reference], number: Int) -> Html {
 }
 
 fn plate_page(plate: Plate, number: Int) -> Html {
-  page.titled(plate.heading, """
-    <g class="header">
+  header: Html = """
     {chapter_field.filled(plate.chapter.title)}
     {heading_field.filled(plate.heading)}
-    </g>
+    """
+
+  titled(plate.heading, """
+    {Band.header.clipped(header)}
     {page.figure_and_recipe(plate.figure)}
     {page_number(number)}
     """)
@@ -118,6 +113,6 @@ fn plate_page(plate: Plate, number: Int) -> Html {
 // It's at the top, since the recipe comes as near to the bottom as many printers can reach.
 fn page_number(number: Int) -> Html {
   """
-    <text x="195" y="11" font-size="4" text-anchor="end">Page {number}</text>
+    <text x="{right}" y="{chapter_y}" font-size="4" text-anchor="end">Page {number}</text>
     """
 }

@@ -3,56 +3,32 @@ import markup
 import ./figure { Figure }
 import ./lattice { Span }
 import ./scale { microns_per_mm, million }
+import ./sheet { Frame, recipe_x, recipe_y }
 import ./walk { Angle, Recipe }
-
-// A square on the page, given by its center.
-data Frame { x: F64, y: F64, side: F64 }
-
-const guide_frame = Frame { x: 38.0, y: 242.0, side: 46.0 }
-
-// A browser shrinks a page to fit inside its margins. Chromium also stretches a lone SVG to the
-// nearest whole pixels, which takes 0.09 mm off a figure's height unless padding makes up the rest.
-const loose_style: Html = """
-  <style>
-  @page \{ margin: 0 }
-  svg:root \{ padding: 0 calc(794px - 210mm) calc(1055px - 279mm) 0 }
-  </style>
-  """
 
 pub fn render(figure: Figure, number: Int) -> Text {
   content: Html = """
-    {loose_style}
-    <text x="15" y="20" font-size="8" font-weight="bold">Rosette {number}</text>
+    {sheet.loose_style}
+    <text x="{sheet.left}" y="{sheet.heading_y}" font-size="8" font-weight="bold">Rosette {number}</text>
     {figure_and_recipe(figure)}
     """
 
-  titled("Rosette {number}", content).xml() + "\n"
-}
-
-// The page is as wide as A4 and as tall as US Letter, so it prints at full size on both.
-pub fn titled(title: Str, content: Html) -> Html {
-  """
-    <svg xmlns="http://www.w3.org/2000/svg" width="210mm" height="279mm" viewBox="0 0 210 279" font-family="Helvetica, Arial, sans-serif" stroke-linejoin="round" stroke-linecap="round">
-    <title>{title}</title>
-    <rect width="210" height="279" fill="white"/>
-    {content}
-    </svg>
-    """
+  sheet.titled("Rosette {number}", content).xml() + "\n"
 }
 
 // All of a figure's page but its heading.
 pub fn figure_and_recipe(figure: Figure) -> Html {
   """
-    <text x="195" y="20" font-size="4" text-anchor="end">{figure.regions_in_shapes()}</text>
-    {outline(figure, center_y: 120.0)}
+    <text x="{sheet.right}" y="{sheet.heading_y}" font-size="4" text-anchor="end">{figure.regions_in_shapes()}</text>
+    {outline(figure)}
     {guide(figure)}
     {instructions(figure)}
     """
 }
 
 // The figure to color, centered across the page, at the size that its regions were judged at.
-pub fn outline(figure: Figure, center_y: F64) -> Html {
-  corners = placed(figure, Frame { x: 105.0, y: center_y, side: F64(figure.place.frame_mm) })
+pub fn outline(figure: Figure) -> Html {
+  corners = placed(figure, sheet.figure_frame(figure.place))
   """
     <polygon points="{points_text(corners)}" fill="none" stroke="black" stroke-width="0.6"/>
     """
@@ -65,7 +41,7 @@ pub fn is_page(svg: [u8], angle: Angle, number: Int) -> Bool {
 
 // A small copy of the figure, which shows where the walk starts and where its first round goes.
 fn guide(figure: Figure) -> Html {
-  corners = placed(figure, guide_frame)
+  corners = placed(figure, sheet.guide_frame)
   (x, y) = corners[0]
   first_round = points_text((corners + [(x, y)])[..figure.walk.recipe.turns.size + 1])
   """
@@ -79,9 +55,9 @@ fn instructions(figure: Figure) -> Html {
   recipe = figure.walk.recipe
   times = figure.walk.rounds.with_noun("time", "times")
   """
-    <text x="70" y="223" font-size="5" font-weight="bold">Walking recipe</text>
-    <text x="70" y="229" font-size="3.6">Start at the dot. Walk each number of steps, then turn {recipe.angle.degrees}° left or right.</text>
-    <text x="70" y="234" font-size="3.6">Walk the whole list {times}. A step in the big picture is {step_mm(figure).to_fixed(1)} mm.</text>
+    <text x="{recipe_x}" y="{recipe_y}" font-size="5" font-weight="bold">Walking recipe</text>
+    <text x="{recipe_x}" y="{recipe_y + 6}" font-size="3.6">Start at the dot. Walk each number of steps, then turn {recipe.angle.degrees}° left or right.</text>
+    <text x="{recipe_x}" y="{recipe_y + 11}" font-size="3.6">Walk the whole list {times}. A step in the big picture is {step_mm(figure).to_fixed(1)} mm.</text>
     {move_lines(recipe)}
     """
 }
@@ -93,9 +69,9 @@ fn move_lines(recipe: Recipe) -> List<Html> {
   font_size = (25.0 / F64(per_line)).to_fixed(2)
   var lines = List<Html>()
   for line in moves.chunks(per_line) {
-    y = 243 + 7 * lines.size
+    y = recipe_y + 20 + 7 * lines.size
     lines.push("""
-      <text x="70" y="{y}" font-size="{font_size}" font-weight="bold" class="moves">{line.join(" · ")}</text>
+      <text x="{recipe_x}" y="{y}" font-size="{font_size}" font-weight="bold" class="moves">{line.join(" · ")}</text>
       """)
   }
 
@@ -109,11 +85,11 @@ fn placed(figure: Figure, frame: Frame) -> List<(F64, F64)> {
   points = scale.on_paper(figure.walk.lattice(), figure.walk.corners(), figure.fit.heading)
   middle_x = middle(Span.over(points, point => point.x))
   middle_y = middle(Span.over(points, point => point.y))
-  zoom = step_mm(figure) / F64(million) * frame.side / F64(figure.place.frame_mm)
+  zoom = step_mm(figure) / F64(million) * F64(frame.side) / F64(figure.place.frame_mm)
   points.map(
     point => (
-      frame.x + (F64(point.x) - middle_x) * zoom,
-      frame.y - (F64(point.y) - middle_y) * zoom,
+      F64(frame.x) + (F64(point.x) - middle_x) * zoom,
+      F64(frame.y) - (F64(point.y) - middle_y) * zoom,
     )
   )
 }
