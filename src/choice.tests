@@ -1,5 +1,5 @@
-import ./paper { Outline, Spot }
 import ./plan { Chapter, Draw, Wish }
+import ./ruler { Outline, Spot }
 import ./samples { ShortList, recipe_of }
 import ./scale
 import ./walk { Angle }
@@ -79,8 +79,8 @@ fn measured(figure: Figure) -> Map<Int, Int> {
   Outline.through(corners.map(at => Spot { x: F64(at.x) / 1e6, y: F64(at.y) / 1e6 })).distances()
 }
 
-// The ticket's rule, with a whole ranking for each `best`. Returns the line that fails, if one
-// does.
+// The cover takes its figure first, then each `draw`, and then each `best` takes the richest that
+// are left in a whole ranking. Returns the line that fails, if one does.
 fn plain_choice(cover: Cover?, entries: [Entry]) -> (List<List<Figure>>, Int?) {
   var figures = entries.map(_ => List<Figure>()), seen = List<Map<Int, Int>>()
   if cover is some(Cover { line, recipe }) {

@@ -2,8 +2,10 @@
 import codec
 import sha256
 import ./choice { Unmet }
-import ./paper { Outline, between, left_turns_of, pages_of, points_of, texts_of }
-import ./samples { ShortList, figure_of, layout_of }
+import ./reading {
+  between, left_turns_of, outline_of, pages_of, passes_both_tests, points_of, texts_of,
+}
+import ./samples { ShortList, figure_of, layout_of, letters_of }
 import ./walk { Angle }
 
 fn pages_for(plan_text: Str) -> List<Text> { pages_of(render(layout_of(plan_text))) }
@@ -24,7 +26,9 @@ test "a book has a cover, the contents, and a page for each figure" {
   expect texts_of(third)[..2] == ["Hard", "Rosette 3"] and texts_of(third).last() == "Page 5"
 }
 
-test "a plan with no cover line makes the very book that it did before there was one" {
+// This guards what the other tests don't read: the style, and the place and size of each text and
+// line. After a change that's meant, look at the book in a browser, and then update the checksum.
+test "no byte of a book with a bare cover changes unnoticed" {
   expect codec.hex(sha256.sha256(render(layout_of(two_chapters))))
     == "8b660e94468067cd3d9bb281949364738ee815a70fb5156b3469987bf6185c65"
 }
@@ -50,10 +54,9 @@ test "a cover's figure turns as written, fills its square and can be colored" (
   turns: ShortList,
 ) {
   set_time_limit(120s)
-  letters = turns.map(turn => if turn is :left { "L" } else { "R" }).join("")
   inside = if angle is :quarter { "60 L" } else { "90 L" }
   pages = pages_for(
-    "title T\ncover {angle.degrees} {letters}\nchapter A\ndraw {inside}"
+    "title T\ncover {angle.degrees} {letters_of(turns)}\nchapter A\ndraw {inside}"
   ) catch Unmet { line: 2, .. } {
     return
   }
@@ -72,8 +75,7 @@ test "a cover's figure turns as written, fills its square and can be colored" (
   step = (corners[1].0 - corners[0].0).hypot(corners[1].1 - corners[0].1)
   expect 119.999 - 0.001 * side / step < side < 120.001
 
-  regions = Outline.on_page(pages[0]).regions()
-  expect regions.all(region => region.width() > 4.99 - 0.002 and region.fits_dot(4.99 - 0.002))
+  expect outline_of(pages[0]).regions().all(region => passes_both_tests(region, 5.0))
 }
 
 test "under its heading, a figure has the same page as a loose one" {

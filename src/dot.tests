@@ -1,5 +1,5 @@
-import ./paper { Outline, Spot }
 import ./regions { enclosed_by }
+import ./ruler { Outline, Spot }
 import ./samples { ShortList, walk_of }
 import ./scale
 import ./walk { Angle, Recipe }

@@ -1,7 +1,7 @@
 // Runs the real main on a simulated machine, for the tests of the whole program.
 import server/scenarios { CommandResult, read_file, run_command, write_file }
 import ./main
-import ./paper { left_turns_of, pages_of, texts_of }
+import ./reading { left_turns_of, moves_of, pages_of, texts_of }
 
 pub fn with_tool(scene: fn()) {
   scenarios.run(main.main, autostart: false, files: [("notes.txt", "mine")], scene)
@@ -47,15 +47,14 @@ pub fn expect_book(
   for line in listing.lines() {
     [_, number, degrees, letters, ..] = line.words().list() else panic("the line is too short")
     svg = pages[(number.to_int() else panic("the line has no page")) - 1]
+    lefts = letters.bytes.map(letter => letter == 'L')
     if number == "1" {
       // The cover has no recipe to read.
-      expect left_turns_of(svg)[..letters.size] == letters.bytes.map(letter => letter == 'L')
+      expect left_turns_of(svg)[..letters.size] == lefts
       continue
     }
 
-    moves = texts_of(svg).filter(text => text[0].is_digit() and not text.contains("region"))
-    turns = moves.join(" · ").split_text(" · ").map(move => move.ends_with("left"))
-    expect turns == letters.bytes.map(letter => letter == 'L')
+    expect moves_of(svg).map(move => move.1) == lefts
     expect svg.contains("then turn {degrees}°") and texts_of(svg).last() == "Page {number}"
   }
 

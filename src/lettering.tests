@@ -1,4 +1,4 @@
-import ./paper { between, number }
+import ./reading { between, number }
 
 const heading = Field { x: 15, y: 20, width: 125, size: 8, is_bold: true }
 

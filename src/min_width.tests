@@ -1,7 +1,7 @@
 // Room to color through the whole program: in a search, a `draw`, a `best` and the `cover`.
 import server/scenarios { CommandResult, read_file, run_command }
 import ./harness { expect_book, follow, listing_of, messages_of, with_tool }
-import ./paper { Outline, between }
+import ./reading { between, outline_of, passes_both_tests }
 
 test "each region on a saved page measures up, takes the dot and is counted" with scenarios {
   set_time_limit(120s)
@@ -13,13 +13,11 @@ test "each region on a saved page measures up, takes the dot and is counted" wit
     for line in listing {
       svg = read_file("book/{line.cut(' ').0}") else panic("a listed page is missing")
       expect svg.contains(`width="210mm" height="279mm" viewBox="0 0 210 279"`)
-      outline = Outline.on_page(svg)
+      outline = outline_of(svg)
       expect outline.spots.all(spot => 15.0 <= spot.x <= 195.0 and 30.0 <= spot.y <= 210.0)
 
-      // Corners are rounded to a micron.
       regions = outline.regions()
-      expect regions.all(region => region.width() > least_mm - 0.01 - 0.002)
-      expect regions.all(region => region.fits_dot(least_mm - 0.01 - 0.002))
+      expect regions.all(region => passes_both_tests(region, least_mm))
       expect between(svg, `text-anchor="end">`, " region") == "{regions.size}"
     }
   })

@@ -1,18 +1,7 @@
 // These tests read the SVG as a pupil would, knowing nothing but what's on the page.
-import ./paper { between, number, points_of }
+import ./reading { between, moves_of, number, points_of }
 import ./samples { ShortList, figure_of }
 import ./walk { Angle }
-
-fn moves_of(svg: Str) -> List<(F64, Bool)> {
-  var moves = List<(F64, Bool)>()
-  for line in svg.split_text(`class="moves">`).list()[1..] {
-    for move in line.cut('<').0.split_text(" · ") {
-      moves.push((number(move.cut(' ').0), move.ends_with("left")))
-    }
-  }
-
-  moves
-}
 
 fn page_for(recipe: Recipe) -> Text? { render(try Figure.of(try recipe.closed_walk(), 0), 1) }
 

@@ -1,7 +1,7 @@
 // What a plan lists and saves, and how its faults are reported.
 import server/scenarios { CommandResult, read_file, write_file }
 import ./harness { expect_book, follow, messages_of, saved_book, with_tool }
-import ./paper { texts_of }
+import ./reading { texts_of }
 
 test "README.md's plan makes the book that's shown there" with scenarios {
   plan_text = """

@@ -15,6 +15,10 @@ pub fn recipe_of(angle: Angle, letters: Str) -> Recipe {
   }
 }
 
+pub fn letters_of(turns: [Turn]) -> Text {
+  turns.map(turn => if turn is :left { "L" } else { "R" }).join("")
+}
+
 pub fn walk_of(angle: Angle, letters: Str) -> Walk {
   recipe_of(angle, letters).closed_walk() else panic("the sample doesn't close")
 }

@@ -1,5 +1,5 @@
-import ./paper { Outline, Spot }
-import ./samples { figure_of }
+import ./ruler { Outline, Spot }
+import ./samples { figure_of, letters_of }
 import ./shape { Shape }
 
 fn all_lists(length: Int) -> List<List<Turn>> {
@@ -116,8 +116,8 @@ test "figures that are taken make way for the next in the plain ranking" {
     if place % 3 == 1 {
       free.push((recipe, richness))
     } else {
-      mirrored = recipe.turns.map(turn => if turn is :left { "R" } else { "L" }).join("")
-      taken.push(figure_of(search.angle, mirrored).drawing)
+      mirrored = recipe.turns.map(turn => if turn is :left { Turn.right } else { Turn.left })
+      taken.push(figure_of(search.angle, letters_of(mirrored)).drawing)
     }
   }
 

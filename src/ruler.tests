@@ -210,62 +210,39 @@ pub fn Outline.distances(self) -> Map<Int, Int> {
   counts
 }
 
-pub fn between(text: Str, start: Str, end: Str) -> Text {
-  rest = text.cut_text(start).1 else panic("the page lacks a part")
-  rest.cut_text(end).0
-}
-
-pub fn number(text: Str) -> F64 { text.to_float() else panic("the page has a bad number") }
-
-// The points of the page's first element with this tag.
-pub fn points_of(svg: Str, tag: Str) -> List<(F64, F64)> {
-  between(svg, "<{tag} points=\"", "\"").words().map(pair => {
-    (x, some(y)) = pair.cut(',') else panic("the page has a bad point")
-    (number(x), number(y))
-  })
-}
-
-// Whether the page's big figure turns left after each of its sides. SVG's y goes down.
-pub fn left_turns_of(svg: Str) -> List<Bool> {
-  corners = points_of(svg, "polygon")
-  List.filled_by(corners.size, index => {
-    a = corners[index]
-    b = corners[(index + 1) % corners.size]
-    c = corners[(index + 2) % corners.size]
-    (b.0 - a.0) * (c.1 - b.1) < (b.1 - a.1) * (c.0 - b.0)
-  })
-}
-
-pub fn pages_of(html: Str) -> List<Text> {
-  html.split_text("<svg").list()[1..].map(rest => copy rest.cut_text("</svg>").0)
-}
-
-// What a browser shows for each of the page's text elements.
-pub fn texts_of(svg: Str) -> List<Text> {
-  escapes = [("&lt;", "<"), ("&gt;", ">"), ("&quot;", "\""), ("&#39;", "'"), ("&amp;", "&")]
-  svg.split_text("<text ").list()[1..].map(element => {
-    var text = between(element, ">", "<")
-    for (escape, character) in escapes { text = text.replace(escape, character) }
-    text
-  })
-}
-
-pub fn Outline.on_page(svg: Str) -> Outline {
-  Outline.through(points_of(svg, "polygon").map(((x, y)) => Spot { x, y }))
+fn polygon(corners: [(Int, Int)]) -> Outline {
+  Outline.through(corners.map(((x, y)) => Spot { x: F64(x), y: F64(y) }))
 }
 
 test "a figure of eight is measured as its two squares" {
-  eight = Outline.on_page(`<polygon points="0,0 3,0 3,9 9,9 9,3 0,3"/>`)
+  eight = polygon([(0, 0), (3, 0), (3, 9), (9, 9), (9, 3), (0, 3)])
   expect eight.regions().map(region => region.width()).sorted() == [3.0, 6.0]
 }
 
-fn largest_dot_is(points: Str, diameter: F64) -> Bool {
-  [region] = Outline.on_page("<polygon points=\"{points}\"/>").regions() else return false
+fn largest_dot_is(corners: [(Int, Int)], diameter: F64) -> Bool {
+  [region] = polygon(corners).regions() else return false
   region.fits_dot(diameter) and not region.fits_dot(diameter + 1e-6)
 }
 
 test "a dot is as wide as a strip, and wider at a bend or a crossing" {
-  expect largest_dot_is("0,0 1,0 1,9 0,9", 1.0)
-  expect largest_dot_is("0,0 1,0 1,8 9,8 9,9 0,9", 4.0 - 2.0 * F64(2).sqrt())
-  expect largest_dot_is("1,0 2,0 2,1 3,1 3,2 2,2 2,3 1,3 1,2 0,2 0,1 1,1", F64(2).sqrt())
+  strip = [(0, 0), (1, 0), (1, 9), (0, 9)]
+  bend = [(0, 0), (1, 0), (1, 8), (9, 8), (9, 9), (0, 9)]
+  crossing = [
+    (1, 0),
+    (2, 0),
+    (2, 1),
+    (3, 1),
+    (3, 2),
+    (2, 2),
+    (2, 3),
+    (1, 3),
+    (1, 2),
+    (0, 2),
+    (0, 1),
+    (1, 1),
+  ]
+
+  expect largest_dot_is(strip, 1.0)
+  expect largest_dot_is(bend, 4.0 - 2.0 * F64(2).sqrt())
+  expect largest_dot_is(crossing, F64(2).sqrt())
 }
