@@ -3,10 +3,10 @@ import file_details
 import io
 import sockets
 import tasks
-import ./ranking { Ranking }
 import ./document
 import ./layout { Layout }
 import ./page
+import ./ranking { Ranking }
 import ./walk { Angle }
 
 pub fn page_name(angle: Angle, number: Int) -> Text {

@@ -2,8 +2,8 @@
 part search_proof
 
 import parallel
-import ./ranking as ranking { Ranking, FigureCount }
 import ./figure { Drawing, Figure }
+import ./ranking { FigureCount, Ranking }
 import ./room
 import ./walk { Angle, Recipe, Turn }
 
