@@ -24,10 +24,11 @@ pub type Figure {
   claim @richness == @regions.size * @shape_count
 
 // What two figures share if they're the same. A Shape only means something on its own lattice.
-pub data Drawing { lattice: Lattice, shape: Shape }
+// The shape is first so that it's compared first, since a search's figures all have one lattice.
+pub data Drawing { shape: Shape, lattice: Lattice }
 
 fn Drawing.of(walk: Walk) -> Drawing {
-  Drawing { lattice: walk.lattice(), shape: Shape(walk.lattice(), walk.edges()) }
+  Drawing { shape: Shape(walk.lattice(), walk.edges()), lattice: walk.lattice() }
 }
 
 // Two figures count as the same exactly when one's lines could be laid on the other's.
