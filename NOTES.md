@@ -34,11 +34,9 @@
 - A figure is turned on its lattice to where it prints largest, and the box around it is centered.
 - A step's printed length is rounded down to a whole micron, and regions are judged at that size. So a
   region that's over ten steps wide can lose more than the 0.01 mm that's allowed.
-- Regions are measured to the middle of their lines, which are 0.6 mm thick.
-- The dot's center may be anywhere, on no grid. The dot may touch lines but not cross them, even one
-  that juts into the region. It needs only one place in each region.
-- A dot that fits exactly is accepted. One that's too wide by under a billionth of a millimeter may
-  be too.
+- A figure's lines are 0.6 mm thick.
+- The dot's center may be anywhere, on no grid. The dot may touch lines, so one that fits exactly is
+  accepted. It may not cross even a line that juts into the region.
 - Saving loose pages replaces whatever files have their names. It also removes that angle's
   higher-numbered pages, even edited ones, if their title and angle still match their name. A page
   that was renamed stays, and so does everything else in the folder.
@@ -60,4 +58,3 @@
 - The chapter and the page number are at the top of a page. A text that's too wide for its place is
   set in smaller type, and a control character in one prints as U+FFFD. A stack of accents is cut off
   before it reaches a figure.
-- Every text is set as part of a left-to-right line, even one in Hebrew or Arabic.
